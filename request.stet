@@ -1,0 +1,88 @@
+// What the neighborhoods have and ask for, and what follows from that for each one alone.
+
+must only panic explicitly
+
+// One neighborhood's figures, as the caller gave them.
+pub data Neighborhood {
+  residents: Int,
+  // What its tanks hold when they're full.
+  capacity_liters: Int,
+  // What's in its tanks now.
+  stored_liters: Int,
+  // What it newly asks for, apart from its shortfall.
+  requested_liters: Int,
+  // What earlier allocations left it short of.
+  shortfall_liters: Int,
+}
+
+// What's wrong with a neighborhood's figures.
+pub type Flaw = no_residents | negative_liters | stored_over_capacity | owed_overflows
+
+pub data BadNeighborhood { index: Int, flaw: Flaw }
+pub type BadRequest = load_size | neighborhood(BadNeighborhood)
+
+pub type LoadSize = Int where it >= 1
+pub type Loads = Int where it >= 0
+pub type Checked = Neighborhood where it.flaw() is none
+
+pub data Request { load_liters: LoadSize, neighborhoods: List<Checked> }
+
+pub fn Neighborhood.flaw(self) -> Flaw? {
+  if @residents < 1 { return :no_residents }
+  if @capacity_liters < 0 or @stored_liters < 0 or @requested_liters < 0 or @shortfall_liters < 0 {
+    return :negative_liters
+  }
+
+  if @stored_liters > @capacity_liters { return :stored_over_capacity }
+  if @requested_liters > Int.max_value() - @shortfall_liters { return :owed_overflows }
+  none
+}
+
+pub fn Request.new(load_liters: Int, neighborhoods: [Neighborhood]) -> Request fails BadRequest {
+  claim succeeds == (load_liters >= 1 and neighborhoods.all(each => each.flaw() is none))
+  claim if succeeds {
+    result.load_liters == load_liters and result.neighborhoods == neighborhoods
+  }
+
+  if load_liters < 1 { fail :load_size }
+  var checked = List<Checked>()
+  for index, neighborhood in neighborhoods {
+    if neighborhood.flaw() is some(flaw) { fail :neighborhood(BadNeighborhood { index, flaw }) }
+    checked.push(neighborhood)
+  }
+
+  Request { load_liters, neighborhoods: checked }
+}
+
+// The whole loads that fit in its tanks.
+pub fn storable_loads(neighborhood: Checked, load_liters: LoadSize) -> Loads {
+  claim neighborhood.stored_liters + result * load_liters <= neighborhood.capacity_liters
+  claim neighborhood.stored_liters + (result + 1) * load_liters > neighborhood.capacity_liters
+
+  (neighborhood.capacity_liters - neighborhood.stored_liters) / load_liters
+}
+
+// The fewest loads that cover its request and its shortfall. Rounding down would leave a small
+// neighborhood dry until its shortfall had grown to a whole load.
+pub fn wanted_loads(neighborhood: Checked, load_liters: LoadSize) -> Loads {
+  spec owed = neighborhood.requested_liters + neighborhood.shortfall_liters
+
+  claim (result - 1) * load_liters < owed <= result * load_liters
+
+  (neighborhood.requested_liters + neighborhood.shortfall_liters).ceil_div(load_liters)
+}
+
+// The most that it would get if there were tankers enough.
+pub fn most_loads(neighborhood: Checked, load_liters: LoadSize) -> Loads {
+  min(storable_loads(neighborhood, load_liters), wanted_loads(neighborhood, load_liters))
+}
+
+// The liters to carry forward once it has had these loads. A request only counts as far as it could
+// have been stored, so that asking for too much doesn't earn a place at the front tomorrow.
+pub fn shortfall_after(neighborhood: Checked, load_liters: LoadSize, loads: Loads) -> Int {
+  require loads <= storable_loads(neighborhood, load_liters)
+
+  room = storable_loads(neighborhood, load_liters) * load_liters
+  owed = neighborhood.shortfall_liters + min(neighborhood.requested_liters, room)
+  max(owed - loads * load_liters, 0)
+}

@@ -1,0 +1,54 @@
+const ward = Neighborhood {
+  residents: 1_000,
+  capacity_liters: 40_000,
+  stored_liters: 5_000,
+  requested_liters: 10_000,
+  shortfall_liters: 0,
+}
+
+test "only whole loads that fit are storable" {
+  expect storable_loads(ward, 9_000) == 3
+  expect storable_loads(ward, 35_000) == 1
+  expect storable_loads(ward, 35_001) == 0
+}
+
+test "a request and a shortfall are rounded up to whole loads together" {
+  expect wanted_loads(ward, 9_000) == 2
+  expect wanted_loads(Neighborhood { ..ward, shortfall_liters: 8_000 }, 9_000) == 2
+  expect wanted_loads(Neighborhood { ..ward, shortfall_liters: 8_001 }, 9_000) == 3
+  expect wanted_loads(Neighborhood { ..ward, requested_liters: 0 }, 9_000) == 0
+}
+
+test "a shortfall grows by what's missed, and shrinks by what's made up" {
+  behind = Neighborhood { ..ward, shortfall_liters: 12_000 }
+  expect [0, 1, 2, 3].map(loads => shortfall_after(behind, 9_000, loads))
+    == [22_000, 13_000, 4_000, 0]
+}
+
+test "asking for more than the tanks hold earns no extra shortfall" {
+  greedy = Neighborhood { ..ward, requested_liters: 1_000_000 }
+  expect most_loads(greedy, 9_000) == 3
+  expect shortfall_after(greedy, 9_000, 3) == 0
+  expect shortfall_after(greedy, 9_000, 1) == 18_000
+}
+
+test "full tanks don't wipe out an earlier shortfall" {
+  full = Neighborhood { ..ward, stored_liters: 40_000, shortfall_liters: 50_000 }
+  expect shortfall_after(full, 9_000, 0) == 50_000
+}
+
+test "bad figures are refused, with where and why" {
+  (bad, flaw) = each(
+    (Neighborhood { ..ward, residents: 0 }, Flaw.no_residents),
+    (Neighborhood { ..ward, capacity_liters: -1 }, Flaw.negative_liters),
+    (Neighborhood { ..ward, stored_liters: -1 }, Flaw.negative_liters),
+    (Neighborhood { ..ward, requested_liters: -1 }, Flaw.negative_liters),
+    (Neighborhood { ..ward, shortfall_liters: -1 }, Flaw.negative_liters),
+    (Neighborhood { ..ward, stored_liters: 40_001 }, Flaw.stored_over_capacity),
+    (Neighborhood { ..ward, shortfall_liters: Int.max_value() }, Flaw.owed_overflows),
+  )
+
+  expect Request(9_000, [ward, bad]) fails :neighborhood(BadNeighborhood { index: 1, flaw })
+}
+
+expect Request(0, [ward]) fails :load_size
