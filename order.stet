@@ -1,0 +1,146 @@
+// The order in which loads are handed out: the least water per resident goes first.
+//
+// `loads` is what each neighborhood has so far, and `ceilings` is the most that each may have.
+
+must only panic explicitly
+
+import ./request { Loads, Request }
+
+// The water that a neighborhood counts as having with these loads. A shortfall can make it
+// negative.
+pub spec fn water(request: Request, index: Int, loads: Int) -> Int {
+  require 0 <= index < request.neighborhoods.size
+
+  neighborhood = request.neighborhoods[index]
+  neighborhood.stored_liters + loads * request.load_liters - neighborhood.shortfall_liters
+}
+
+// Whether `a` with `a_loads` has less water per resident than `b` with `b_loads`, or has just as
+// much and isn't listed later.
+pub spec fn goes_first(request: Request, a: Int, a_loads: Int, b: Int, b_loads: Int) -> Bool {
+  require 0 <= a < request.neighborhoods.size, 0 <= b < request.neighborhoods.size
+
+  left = water(request, a, a_loads) * request.neighborhoods[b].residents
+  right = water(request, b, b_loads) * request.neighborhoods[a].residents
+  left < right or (left == right and a <= b)
+}
+
+// Whether every load in `loads` went to a neighborhood that was then worse served than `waiting`
+// still is. It's enough to look at each one's last load.
+pub spec fn nobody_passed(request: Request, loads: [Loads], waiting: Int, has: Int) -> Bool {
+  require loads.size == request.neighborhoods.size, 0 <= waiting < loads.size
+
+  every other in 0..loads.size {
+    if other != waiting and loads[other] > 0 {
+      goes_first(request, other, loads[other] - 1, waiting, has)
+    }
+  }
+}
+
+// Whether no neighborhood that can still take a load has been passed.
+pub spec fn is_fair(request: Request, ceilings: [Loads], loads: [Loads]) -> Bool {
+  fits(request, ceilings, loads) and every index in 0..loads.size {
+    if loads[index] < ceilings[index] { nobody_passed(request, loads, index, loads[index]) }
+  }
+}
+
+// Whether the loads are within the ceilings, and the ceilings are within the tanks.
+pub spec fn fits(request: Request, ceilings: [Loads], loads: [Loads]) -> Bool {
+  loads.size == request.neighborhoods.size
+    and ceilings.size == loads.size
+    and every index in 0..loads.size {
+      loads[index] <= ceilings[index] and has_room_for(request, index, ceilings[index])
+    }
+}
+
+pub spec fn has_room_for(request: Request, index: Int, loads: Int) -> Bool {
+  require 0 <= index < request.neighborhoods.size
+
+  neighborhood = request.neighborhoods[index]
+  neighborhood.stored_liters + loads * request.load_liters <= neighborhood.capacity_liters
+}
+
+// Water per resident. It's kept as a fraction, since rounding could put two in the wrong order.
+data Level { liters: Int, residents: Int }
+
+fn Level.is_below(self, other: Level) -> Bool {
+  i128(@liters) * i128(other.residents) < i128(other.liters) * i128(@residents)
+}
+
+fn level(request: Request, index: Size, loads: Loads) -> Level {
+  proved require index < request.neighborhoods.size and has_room_for(request, index, loads)
+
+  neighborhood = request.neighborhoods[index]
+  liters = neighborhood.stored_liters + loads * request.load_liters - neighborhood.shortfall_liters
+  Level { liters, residents: neighborhood.residents }
+}
+
+proof fn order_is_transitive(first: Level, second: Level, third: Level) {
+  require first.residents > 0, second.residents > 0, third.residents > 0
+  require first.liters * second.residents < second.liters * first.residents
+  require second.liters * third.residents <= third.liters * second.residents
+  claim first.liters * third.residents < third.liters * first.residents
+}
+
+// The worst-served neighborhood that's below its ceiling.
+pub fn next_in_line(request: Request, ceilings: [Loads], loads: [Loads]) -> Size? {
+  proved require fits(request, ceilings, loads)
+  claim (result is none) == every index in 0..loads.size { loads[index] == ceilings[index] }
+  claim if result is some(next) {
+    next < loads.size and loads[next] < ceilings[next] and every other in 0..loads.size {
+      if loads[other] < ceilings[other] {
+        goes_first(request, next, loads[next], other, loads[other])
+      }
+    }
+  }
+
+  var next: Size? = none
+  for index in 0..loads.size {
+    invariant (next is none) == every done in 0..index { loads[done] == ceilings[done] }
+    invariant if next is some(best) {
+      best < index and loads[best] < ceilings[best] and every done in 0..index {
+        if loads[done] < ceilings[done] {
+          goes_first(request, best, loads[best], done, loads[done])
+        }
+      }
+    }
+
+    if loads[index] == ceilings[index] { continue }
+    if next is some(best) {
+      if not level(request, index, loads[index]).is_below(level(request, best, loads[best])) {
+        continue
+      }
+
+      prove every done in 0..index {
+        if loads[done] < ceilings[done] {
+          goes_first(request, index, loads[index], done, loads[done])
+        }
+      } by {
+        order_is_transitive(
+          level(request, index, loads[index]),
+          level(request, best, loads[best]),
+          level(request, done, loads[done]),
+        )
+      }
+    }
+
+    next = index
+  }
+
+  next
+}
+
+// Adds `count` loads, one at a time, or fewer if everyone reaches their ceiling.
+pub fn raise(request: Request, ceilings: [Loads], loads: [Loads], count: i128) -> List<Loads> {
+  proved require is_fair(request, ceilings, loads)
+  claim is_fair(request, ceilings, result)
+  claim every index in 0..loads.size { loads[index] <= result[index] }
+
+  var raised = copy loads, left = count
+  while left > 0 and next_in_line(request, ceilings, raised) is some(next) {
+    raised[next] += 1
+    left -= 1
+  }
+
+  raised
+}
