@@ -1,0 +1,183 @@
+// The loads that the planner has confirmed so far, and what stops each neighborhood from having
+// more. Whatever a search chooses to ask, it can only change these in ways that keep the rules.
+
+must only panic explicitly
+
+import ./order { has_room_for, is_fair, nobody_passed }
+import ./request { Loads, Request, most_loads, shortfall_after, storable_loads, wanted_loads }
+
+// The planner's answer about one set of loads.
+pub type Verdict = deliverable | undeliverable | timed_out
+
+pub data Check { loads: List<Loads>, verdict: Verdict }
+
+// Why a neighborhood didn't get one more load.
+pub type Stop =
+  // Its request and its shortfall are covered.
+  | request_met
+  // Another load wouldn't fit in its tanks.
+  | storage_full
+  // The planner said that another load can't be delivered. Only this shows a shortage.
+  | refused
+  // The check of its next load timed out.
+  | timed_out
+  // The check of a worse-served neighborhood's load timed out, so its turn never came.
+  | held_back
+  // The search hadn't finished.
+  | interrupted
+
+// Each list has an item for each neighborhood, in the request's order.
+pub data Plan { loads: List<Loads>, stops: List<Stop>, shortfall_liters: List<Int> }
+
+pub type Allocation {
+  pub readonly request: Request,
+  pub readonly loads: List<Loads>,
+  // At first nobody has any loads, and the planner hasn't confirmed even that.
+  pub readonly is_confirmed: Bool = false,
+  // The most that each neighborhood may still get, and what will stop it there.
+  pub readonly ceilings: List<Loads>,
+  pub readonly stops: List<Stop>,
+  // The worst-served neighborhood may or may not be able to take a load, so nobody else gets one.
+  pub readonly is_halted: Bool = false,
+  // All that the planner has answered.
+  pub readonly checks: ProofOnly<List<Check>> = proof_only([]),
+}
+  claim is_fair(@request, @ceilings, @loads) and @stops.size == @loads.size
+  claim if @is_confirmed { @checks.has(Check { loads: @loads, verdict: :deliverable }) }
+  claim every index in 0..@loads.size {
+    @ceilings[index] <= most_loads(@request.neighborhoods[index], @request.load_liters)
+  }
+
+  claim every index in 0..@loads.size {
+    match @stops[index] {
+      :request_met => covers_request(@request, index, @ceilings[index])
+      :storage_full => not has_room_for(@request, index, @ceilings[index] + 1)
+      :refused => @loads[index] == @ceilings[index]
+        and next_load_got(:undeliverable, @request, @checks, @loads, index)
+      :timed_out => @loads[index] == @ceilings[index]
+        and next_load_got(:timed_out, @request, @checks, @loads, index)
+        and @is_halted
+        and nobody_passed(@request, @loads, index, @loads[index])
+      :held_back | :interrupted => false
+    }
+  }
+
+pub spec fn covers_request(request: Request, index: Int, loads: Int) -> Bool {
+  require 0 <= index < request.neighborhoods.size
+
+  neighborhood = request.neighborhoods[index]
+  loads * request.load_liters >= neighborhood.requested_liters + neighborhood.shortfall_liters
+}
+
+// Whether the planner gave this verdict on one more load for `index`, in a set whose other loads
+// were all ahead of that one in line, and are all in `loads`. So a refusal can't be due to a load
+// that went to someone better served, or to one that isn't being delivered.
+pub spec fn next_load_got(
+  verdict: Verdict,
+  request: Request,
+  checks: [Check],
+  loads: [Loads],
+  index: Int,
+) -> Bool {
+  require loads.size == request.neighborhoods.size, 0 <= index < loads.size
+
+  any check in checks {
+    check.verdict == verdict
+      and check.loads.size == loads.size
+      and check.loads[index] == loads[index] + 1
+      and (every other in 0..loads.size { other == index or check.loads[other] <= loads[other] })
+      and nobody_passed(request, check.loads, index, loads[index])
+  }
+}
+
+pub fn Allocation.new(take request: Request) -> Allocation {
+  claim result.request == request and result.checks.is_empty()
+  claim not result.is_halted and not result.is_confirmed
+
+  load_liters = request.load_liters
+  ceilings = request.neighborhoods.map(each => most_loads(each, load_liters))
+  stops = request.neighborhoods.map(each => {
+    is_room_enough = wanted_loads(each, load_liters) <= storable_loads(each, load_liters)
+    if is_room_enough { Stop.request_met } else { Stop.storage_full }
+  })
+
+  Allocation { loads: List.filled(ceilings.size, Loads(0)), request, ceilings, stops }
+}
+
+// Whether these loads may be put to the planner: they keep all that's confirmed, and add fairly.
+pub spec fn Allocation.may_become(self, loads: [Loads]) -> Bool {
+  is_fair(@request, @ceilings, loads)
+    and (every index in 0..loads.size { @loads[index] <= loads[index] })
+    and (not @is_halted or loads == @loads)
+}
+
+// Takes in the planner's answer. This is the only way that anybody gets a load.
+pub fn Allocation.record(edit self, check: Check) {
+  proved require @may_become(check.loads)
+  claim @checks == old @checks + [check]
+  claim @loads == if check.verdict is :deliverable { check.loads } else { old @loads }
+  claim @is_confirmed == (old @is_confirmed or check.verdict is :deliverable)
+  claim @request == old @request and @ceilings == old @ceilings and @is_halted == old @is_halted
+
+  @checks = proof_only(@checks + [check])
+  if check.verdict is :deliverable {
+    @loads = check.loads
+    @is_confirmed = true
+  }
+}
+
+// The neighborhood that `loads` gives one more load, if that's all that it changes.
+pub fn Allocation.single_increase(self, loads: [Loads]) -> Size? {
+  proved require loads.size == @loads.size
+  claim if result is some(index) {
+    index < loads.size
+      and loads[index] == @loads[index] + 1
+      and every other in 0..loads.size { other == index or loads[other] == @loads[other] }
+  }
+
+  for index in 0..loads.size {
+    if loads[index] == @loads[index] { continue }
+    is_single = loads[index] - 1 == @loads[index] and loads[index + 1..] == @loads[index + 1..]
+    return if is_single { index } else { none }
+  }
+
+  none
+}
+
+// Stops raising a neighborhood, if the check that didn't pass was of just its next load. A batch
+// that doesn't pass says nothing about any one neighborhood, so then this returns false.
+pub fn Allocation.stop_at(edit self, check: Check) -> Bool {
+  proved require @checks.has(check) and check.verdict is not :deliverable
+  proved require is_fair(@request, @ceilings, check.loads)
+  claim @request == old @request and @loads == old @loads and @checks == old @checks
+  claim if not result { @ceilings == old @ceilings and @is_halted == old @is_halted }
+
+  index = @single_increase(check.loads) else return false
+  @ceilings[index] = @loads[index]
+  if check.verdict is :undeliverable {
+    @stops[index] = :refused
+  } else {
+    @stops[index] = :timed_out
+    @is_halted = true
+  }
+
+  true
+}
+
+fn Allocation.stop(self, index: Size) -> Stop {
+  proved require index < @loads.size
+
+  if @loads[index] == @ceilings[index] { return @stops[index] }
+  if @is_halted { :held_back } else { :interrupted }
+}
+
+// The plan so far, or none if the planner hasn't confirmed anything.
+pub fn Allocation.plan(self) -> Plan? {
+  if not @is_confirmed { return none }
+  stops = List.filled_by(@loads.size, index => @stop(index))
+  shortfall_liters = List.filled_by(@loads.size, index => {
+    shortfall_after(@request.neighborhoods[index], @request.load_liters, @loads[index])
+  })
+
+  Plan { loads: @loads, stops, shortfall_liters }
+}
