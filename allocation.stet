@@ -43,7 +43,9 @@ pub type Allocation {
   pub readonly checks: ProofOnly<List<Check>> = proof_only([]),
 }
   claim is_fair(@request, @ceilings, @loads) and @stops.size == @loads.size
+  claim @is_confirmed == @checks.any(check => check.verdict is :deliverable)
   claim if @is_confirmed { @checks.has(Check { loads: @loads, verdict: :deliverable }) }
+  claim if @is_halted { @stops.has(:timed_out) }
   claim every index in 0..@loads.size {
     @ceilings[index] <= most_loads(@request.neighborhoods[index], @request.load_liters)
   }
@@ -103,6 +105,9 @@ pub fn Allocation.new(take request: Request) -> Allocation {
 
   Allocation { loads: List.filled(ceilings.size, Loads(0)), request, ceilings, stops }
 }
+
+// Whether there are no more increases to try.
+pub fn Allocation.is_settled(self) -> Bool { @is_halted or @loads == @ceilings }
 
 // Whether these loads may be put to the planner: they keep all that's confirmed, and add fairly.
 pub spec fn Allocation.may_become(self, loads: [Loads]) -> Bool {

@@ -81,6 +81,11 @@ pub fn most_loads(neighborhood: Checked, load_liters: LoadSize) -> Loads {
 // have been stored, so that asking for too much doesn't earn a place at the front tomorrow.
 pub fn shortfall_after(neighborhood: Checked, load_liters: LoadSize, loads: Loads) -> Int {
   require loads <= storable_loads(neighborhood, load_liters)
+  spec asked = neighborhood.shortfall_liters + neighborhood.requested_liters
+  spec usable =
+    neighborhood.shortfall_liters + storable_loads(neighborhood, load_liters) * load_liters
+
+  claim result == max(min(asked, usable) - loads * load_liters, 0)
 
   room = storable_loads(neighborhood, load_liters) * load_liters
   owed = neighborhood.shortfall_liters + min(neighborhood.requested_liters, room)

@@ -1,0 +1,148 @@
+import ./allocation { Stop }
+
+const load_liters = 10
+
+fn dry(residents: Int, requested_liters: Int) -> Neighborhood {
+  Neighborhood {
+    residents,
+    capacity_liters: 1_000_000,
+    stored_liters: 0,
+    requested_liters,
+    shortfall_liters: 0,
+  }
+}
+
+data Run { plan: Plan?, checks: List<Check> }
+
+fn run(neighborhoods: [Neighborhood], planner: fn([Loads]) -> Verdict) -> Run {
+  var search = Search(load_liters, neighborhoods), checks = List<Check>()
+  while search.proposal() is some(loads) {
+    verdict = planner(loads)
+    checks.push(Check { loads, verdict })
+    search.answer(verdict)
+  }
+
+  Run { plan: search.plan(), checks }
+}
+
+fn yes_if(is_deliverable: Bool) -> Verdict {
+  if is_deliverable { :deliverable } else { :undeliverable }
+}
+
+test "a short fleet is shared by the number of residents" {
+  outcome = run([dry(100, 100), dry(300, 100)], loads => yes_if(loads.sum() <= 8))
+  expect outcome.plan
+    == Plan { loads: [2, 6], stops: [:refused, :refused], shortfall_liters: [80, 40] }
+}
+
+test "a neighborhood that can't be reached doesn't stop the others" {
+  outcome = run([dry(900, 30), dry(100, 30)], loads => yes_if(loads[0] == 0))
+  expect outcome.plan
+    == Plan { loads: [0, 3], stops: [:refused, :request_met], shortfall_liters: [30, 0] }
+}
+
+test "a timeout isn't called a shortage, and nobody better served gets ahead" {
+  outcome = run([dry(900, 30), dry(100, 30)], loads => {
+    if loads[0] > 1 { :timed_out } else { :deliverable }
+  })
+
+  expect outcome.plan
+    == Plan { loads: [1, 1], stops: [:timed_out, :held_back], shortfall_liters: [20, 20] }
+}
+
+test "a plan with no loads is confirmed too" {
+  outcome = run([dry(100, 30)], loads => yes_if(loads[0] == 0))
+  expect outcome.plan?.loads == [0]
+  expect outcome.checks.last() == Check { loads: [0], verdict: :deliverable }
+}
+
+test "there's no plan if the planner confirms nothing" {
+  verdict = each(Verdict.undeliverable, Verdict.timed_out)
+  expect run([dry(100, each(0, 30))], _ => verdict).plan is none
+}
+
+test "no neighborhoods make an empty plan" {
+  expect run([], _ => :deliverable).plan == Plan { loads: [], stops: [], shortfall_liters: [] }
+}
+
+// The numbers are small, so that ties and full tanks are common.
+type Residents = Int where 1 <= it <= 6
+type Liters = Int where 0 <= it <= 90
+type Trips = Int where 0 <= it <= 12
+
+data Place {
+  residents: Residents,
+  stored: Liters,
+  room: Liters,
+  requested: Liters,
+  shortfall: Liters,
+  hours_per_trip: Trips,
+  most_trips: Trips,
+}
+
+type Town = List<Place> where it.size <= 8
+
+fn neighborhoods_of(town: [Place]) -> List<Neighborhood> {
+  town.map(place => Neighborhood {
+    residents: place.residents,
+    capacity_liters: place.stored + place.room,
+    stored_liters: place.stored,
+    requested_liters: place.requested,
+    shortfall_liters: place.shortfall,
+  })
+}
+
+fn can_deliver(town: [Place], fleet_hours: Int, loads: [Loads]) -> Bool {
+  var hours = 0
+  for index, place in town {
+    if loads[index] > place.most_trips { return false }
+    hours += loads[index] * place.hours_per_trip
+  }
+
+  hours <= fleet_hours
+}
+
+// The spec, read plainly: each load goes to the worst-served place that can still take one. It asks
+// about everyone again for each load, and shares no code with the library.
+fn model_loads(town: [Place], fleet_hours: Int) -> List<Loads> {
+  var loads = List.filled(town.size, Loads(0))
+  loop {
+    var worst: Size? = none, least = F64.infinity()
+    for index, place in town {
+      delivered = loads[index] * load_liters
+      if delivered + load_liters > place.room { continue }
+      if delivered >= place.requested + place.shortfall { continue }
+
+      var more = copy loads
+      more[index] += 1
+      per_resident = F64(place.stored + delivered - place.shortfall) / F64(place.residents)
+      if per_resident < least and can_deliver(town, fleet_hours, more) {
+        worst = index
+        least = per_resident
+      }
+    }
+
+    next = worst else return loads
+    loads[next] += 1
+  }
+}
+
+test "the loads are those of a plain model" (town: Town, fleet_hours: u8) {
+  outcome = run(neighborhoods_of(town), loads => yes_if(can_deliver(town, fleet_hours, loads)))
+  expect outcome.plan?.loads == model_loads(town, fleet_hours)
+}
+
+test "any answers at all end in the last confirmed loads" (town: Town, verdicts: List<Verdict>) {
+  var left = copy verdicts
+  outcome = run(neighborhoods_of(town), _ => left.pop() else :deliverable)
+  confirmed = outcome.checks.last_where(check => check.verdict is :deliverable)
+  expect outcome.plan?.loads == confirmed?.loads
+}
+
+test "a planner that only says yes or times out shows no shortage" (town: Town, fleet_hours: u8) {
+  outcome = run(neighborhoods_of(town), loads => {
+    if can_deliver(town, fleet_hours, loads) { :deliverable } else { :timed_out }
+  })
+
+  expect outcome.plan is some(plan) and not plan.stops.has(Stop.refused)
+}
