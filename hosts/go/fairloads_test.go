@@ -1,0 +1,146 @@
+package fairloads_test
+
+import (
+	"context"
+	"errors"
+	"math"
+	"slices"
+	"strings"
+	"sync"
+	"testing"
+
+	. "fairloads"
+)
+
+func dry(name string, residents, requested int64) Neighborhood {
+	return Neighborhood{Name: name, Residents: residents, CapacityLiters: 1000, RequestedLiters: requested}
+}
+
+func twoWards() Request {
+	return Request{LoadLiters: 10, Neighborhoods: []Neighborhood{dry("a", 100, 100), dry("b", 300, 100)}}
+}
+
+func total(loads []int64) (sum int64) {
+	for _, n := range loads {
+		sum += n
+	}
+	return sum
+}
+
+// fleet is a planner that can deliver any set of up to this many loads.
+func fleet(trips int64) Planner {
+	return func(_ context.Context, loads []int64) (Verdict, error) {
+		if total(loads) > trips {
+			return Undeliverable, nil
+		}
+		return Deliverable, nil
+	}
+}
+
+func expectPlan(t *testing.T, got Plan, err error, want Plan) {
+	t.Helper()
+	if err != nil || !slices.Equal(got, want) {
+		t.Errorf("got %v and error %v, want %v", got, err, want)
+	}
+}
+
+func TestEveryFigureReachesTheLibrary(t *testing.T) {
+	request := Request{LoadLiters: 10, Neighborhoods: []Neighborhood{
+		{Name: "small tank", Residents: 900, CapacityLiters: 45, StoredLiters: 20, RequestedLiters: 90},
+		{Name: "missed out", Residents: 100, CapacityLiters: 99, RequestedLiters: 5, ShortfallLiters: 25},
+		{Name: "well off", Residents: 100, CapacityLiters: 99, StoredLiters: 50, RequestedLiters: 30},
+	}}
+	plan, err := Allocate(t.Context(), request, fleet(6))
+	expectPlan(t, plan, err, Plan{
+		{"small tank", 2, StorageFull, 0},
+		{"missed out", 3, RequestMet, 0},
+		{"well off", 1, Refused, 20},
+	})
+}
+
+func TestNoNeighborhoods(t *testing.T) {
+	plan, err := Allocate(t.Context(), Request{LoadLiters: 10}, fleet(0))
+	expectPlan(t, plan, err, Plan{})
+}
+
+func TestBadFiguresAreNamed(t *testing.T) {
+	for message, spoil := range map[string]func(*Request){
+		"a load has to be":         func(r *Request) { r.LoadLiters = 0 },
+		`1 ("b"): it needs`:        func(r *Request) { r.Neighborhoods[1].Residents = 0 },
+		`1 ("b"): liters can't be`: func(r *Request) { r.Neighborhoods[1].StoredLiters = -1 },
+		`0 ("a"): it stores more`:  func(r *Request) { r.Neighborhoods[0].StoredLiters = 1001 },
+		`0 ("a"): its request and`: func(r *Request) { r.Neighborhoods[0].ShortfallLiters = math.MaxInt64 },
+	} {
+		request := twoWards()
+		spoil(&request)
+		plan, err := Allocate(t.Context(), request, nil)
+		if plan != nil || !errors.Is(err, ErrBadRequest) || !strings.Contains(err.Error(), message) {
+			t.Errorf("got %v and error %v, want an error with %s", plan, err, message)
+		}
+	}
+}
+
+func TestNoPlanUnlessOneIsConfirmed(t *testing.T) {
+	for _, verdict := range []Verdict{Undeliverable, Unknown, 0, 99} {
+		plan, err := Allocate(t.Context(), twoWards(), func(context.Context, []int64) (Verdict, error) {
+			return verdict, nil
+		})
+		if plan != nil || !errors.Is(err, ErrNothingConfirmed) {
+			t.Errorf("verdict %d: got %v and error %v", verdict, plan, err)
+		}
+	}
+}
+
+func TestAFailedPlannerLeavesThePlanSoFar(t *testing.T) {
+	broken := errors.New("no map")
+	var confirmed []int64
+	plan, err := Allocate(t.Context(), twoWards(), func(ctx context.Context, loads []int64) (Verdict, error) {
+		if confirmed != nil {
+			return Deliverable, broken // The error counts, and the verdict doesn't.
+		}
+		if total(loads) <= 8 {
+			confirmed = loads
+		}
+		return fleet(8)(ctx, loads)
+	})
+	if !errors.Is(err, broken) || !slices.Equal(plan.Loads(), confirmed) || plan[1].Stop != Interrupted {
+		t.Errorf("got %v and error %v, want the loads %v", plan, err, confirmed)
+	}
+}
+
+func TestThePlannerMayChangeItsLoads(t *testing.T) {
+	plan, err := Allocate(t.Context(), twoWards(), func(ctx context.Context, loads []int64) (Verdict, error) {
+		defer clear(loads)
+		return fleet(8)(ctx, loads)
+	})
+	expectPlan(t, plan, err, Plan{{"a", 2, Refused, 80}, {"b", 6, Refused, 40}})
+}
+
+func TestAPlannersPanicReachesTheCaller(t *testing.T) {
+	defer func() {
+		if reason := recover(); reason != "flat tire" {
+			t.Errorf("recovered %v", reason)
+		}
+	}()
+	Allocate(t.Context(), twoWards(), func(context.Context, []int64) (Verdict, error) { panic("flat tire") })
+}
+
+func TestDispatchersWorkAtOnce(t *testing.T) {
+	var group sync.WaitGroup
+	request := twoWards()
+	for quarter := range int64(4) {
+		for range 8 {
+			group.Add(1)
+			go func() {
+				defer group.Done()
+				for range 50 {
+					plan, err := Allocate(t.Context(), request, fleet(4*quarter))
+					if err != nil || !slices.Equal(plan.Loads(), []int64{quarter, 3 * quarter}) {
+						t.Errorf("%d trips: got %v and error %v", 4*quarter, plan, err)
+					}
+				}
+			}()
+		}
+	}
+	group.Wait()
+}

@@ -1,0 +1,3 @@
+module fairloads
+
+go 1.24

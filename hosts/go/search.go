@@ -1,0 +1,159 @@
+package fairloads
+
+// #cgo LDFLAGS: ${SRCDIR}/lib/libfairloads.a
+// #include <stdlib.h>
+// #include "lib/fairloads.h"
+import "C"
+
+import (
+	_ "embed"
+	"fmt"
+	"runtime"
+	"slices"
+	"unsafe"
+)
+
+// Go's cache doesn't look at an archive in LDFLAGS. Embedding it makes Go notice a new build.
+//
+//go:embed lib/libfairloads.a
+var _ string
+
+var verdicts = map[Verdict]C.fairloads_Verdict{
+	Deliverable:   C.fairloads_Verdict_deliverable,
+	Undeliverable: C.fairloads_Verdict_undeliverable,
+	Unknown:       C.fairloads_Verdict_timed_out,
+}
+
+var stops = map[C.fairloads_Stop]Stop{
+	C.fairloads_Stop_request_met:  RequestMet,
+	C.fairloads_Stop_storage_full: StorageFull,
+	C.fairloads_Stop_refused:      Refused,
+	C.fairloads_Stop_timed_out:    TimedOut,
+	C.fairloads_Stop_held_back:    HeldBack,
+	C.fairloads_Stop_interrupted:  Interrupted,
+}
+
+var flaws = map[C.fairloads_Flaw]string{
+	C.fairloads_Flaw_no_residents:         "it needs at least one resident",
+	C.fairloads_Flaw_negative_liters:      "liters can't be negative",
+	C.fairloads_Flaw_stored_over_capacity: "it stores more than its capacity",
+	C.fairloads_Flaw_owed_overflows:       "its request and shortfall together overflow an int64",
+}
+
+// search is the Stet library's Search, for one call of Allocate.
+type search struct {
+	// All that the library allocates is in this heap, which has to be in C's memory.
+	heap          *C.fairloads_Heap
+	handle        C.fairloads_Search
+	neighborhoods []Neighborhood
+}
+
+func newSearch(request Request) (*search, error) {
+	figures := make([]C.fairloads_Neighborhood, len(request.Neighborhoods))
+	for i, n := range request.Neighborhoods {
+		figures[i] = C.fairloads_Neighborhood{
+			residents:        C.int64_t(n.Residents),
+			capacity_liters:  C.int64_t(n.CapacityLiters),
+			stored_liters:    C.int64_t(n.StoredLiters),
+			requested_liters: C.int64_t(n.RequestedLiters),
+			shortfall_liters: C.int64_t(n.ShortfallLiters),
+		}
+	}
+	slice := C.fairloads_NeighborhoodSlice{data: unsafe.SliceData(figures), size: C.size_t(len(figures))}
+
+	s := &search{
+		heap:          (*C.fairloads_Heap)(C.calloc(1, C.sizeof_fairloads_Heap)),
+		neighborhoods: slices.Clone(request.Neighborhoods),
+	}
+	var result C.fairloads_SearchOrBadRequest
+	err := call(func() C.fairloads_TryStatus {
+		return C.fairloads_try_Search_new(s.heap, C.int64_t(request.LoadLiters), slice, &result)
+	})
+	if err == nil && result.kind == C.fairloads_SearchOrBadRequest_failed {
+		err = s.badRequest((*C.fairloads_BadRequest)(unsafe.Pointer(&result.anon0)))
+	}
+	if err != nil {
+		s.close()
+		return nil, err
+	}
+	s.handle = *(*C.fairloads_Search)(unsafe.Pointer(&result.anon0))
+	return s, nil
+}
+
+func (s *search) badRequest(problem *C.fairloads_BadRequest) error {
+	if problem.kind == C.fairloads_BadRequest_load_size {
+		return fmt.Errorf("%w: a load has to be at least one liter", ErrBadRequest)
+	}
+	bad := (*C.fairloads_BadNeighborhood)(unsafe.Pointer(&problem.anon0))
+	name := s.neighborhoods[bad.index].Name
+	return fmt.Errorf("%w: neighborhood %d (%q): %s", ErrBadRequest, bad.index, name, flaws[bad.flaw])
+}
+
+func (s *search) close() {
+	C.fairloads_free_heap(s.heap)
+	C.free(unsafe.Pointer(s.heap))
+}
+
+// proposal returns a copy of the loads to check next, or false if the search has finished.
+func (s *search) proposal() ([]int64, bool, error) {
+	var result C.fairloads_IntListOrNone
+	err := call(func() C.fairloads_TryStatus {
+		return C.fairloads_try_Search_proposal(s.heap, &s.handle, &result)
+	})
+	if err != nil || !result.is_some {
+		return nil, false, err
+	}
+	loads := slices.Clone(view(result.value))
+
+	// There's one of these for each check, so it isn't left until the heap is freed.
+	return loads, true, call(func() C.fairloads_TryStatus {
+		return C.fairloads_try_drop_IntListOrNone(s.heap, &result)
+	})
+}
+
+func (s *search) answer(verdict Verdict) error {
+	return call(func() C.fairloads_TryStatus {
+		return C.fairloads_try_Search_answer(s.heap, &s.handle, verdicts[verdict])
+	})
+}
+
+func (s *search) plan() (Plan, error) {
+	var result C.fairloads_PlanOrNone
+	err := call(func() C.fairloads_TryStatus {
+		return C.fairloads_try_Search_plan(s.heap, &s.handle, &result)
+	})
+	if err != nil {
+		return nil, err
+	}
+	if !result.is_some {
+		return nil, ErrNothingConfirmed
+	}
+
+	loads, shortfalls := view(result.value.loads), view(result.value.shortfall_liters)
+	plan := make(Plan, len(loads))
+	for i, stop := range unsafe.Slice(result.value.stops.data, result.value.stops.size) {
+		plan[i] = Share{
+			Name:            s.neighborhoods[i].Name,
+			Loads:           loads[i],
+			Stop:            stops[stop],
+			ShortfallLiters: shortfalls[i],
+		}
+	}
+	return plan, nil
+}
+
+// view reads a list where it lies, in the library's heap.
+func view(list C.fairloads_IntList) []int64 {
+	return unsafe.Slice((*int64)(unsafe.Pointer(list.data)), list.size)
+}
+
+// call makes one call of the library. Why a call stopped is kept by its thread, so it stays on one.
+func call(try func() C.fairloads_TryStatus) error {
+	runtime.LockOSThread()
+	defer runtime.UnlockOSThread()
+
+	if try() != C.fairloads_RETURNED {
+		return fmt.Errorf("fairloads: the library stopped: %s", C.GoString(C.fairloads_stopped()))
+	}
+	return nil
+}
