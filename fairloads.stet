@@ -2,22 +2,36 @@
 //
 // The caller makes a Search, and then takes each `proposal` to its route planner and brings back
 // the `answer`, until there are no more. So the library never waits, and never calls the caller.
+//
+// Checks are slow, so the first proposal is all that everyone wants. If that doesn't pass, loads
+// are added in batches, always in the fair order. Batches double while they pass. When one doesn't,
+// the search halves the distance to it until a single load is to blame, and stops that
+// neighborhood.
 
 must only panic explicitly
 
 import ./allocation { Allocation, Check, Plan, Verdict, covers_request, next_load_got }
-import ./order { has_room_for, nobody_passed, raise }
+import ./order { has_room_for, is_fair, nobody_passed, raise }
 import ./request { BadRequest, Loads, Neighborhood, Request, shortfall_after }
 
 pub type Search {
   allocation: Allocation,
   // What the planner has to check next. It's none once the search has finished.
   proposed: List<Loads>?,
+  // The most loads that the next proposal may add.
+  batch_size: i128,
+  // The smallest set that hasn't passed since a neighborhood was last stopped.
+  setback: Check? = none,
 }
   claim if @proposed is some(loads) {
     @allocation.may_become(loads)
   } else {
     @allocation.is_settled()
+  }
+  claim if @setback is some(check) {
+    @allocation.checks.has(check)
+      and check.verdict is not :deliverable
+      and is_fair(@allocation.request, @allocation.ceilings, check.loads)
   }
 
 export fn Search.new(load_liters: Int, neighborhoods: [Neighborhood]) -> Search fails BadRequest {
@@ -29,7 +43,7 @@ export fn Search.new(load_liters: Int, neighborhoods: [Neighborhood]) -> Search 
   }
 
   allocation = Allocation(Request(load_liters, neighborhoods))
-  Search { proposed: next_proposal(allocation), allocation }
+  Search { proposed: allocation.ceilings, batch_size: neighborhoods.size, allocation }
 }
 
 // The loads for the planner to check, with a number for each neighborhood, or none at the end.
@@ -48,16 +62,37 @@ export fn Search.answer(edit self, verdict: Verdict) {
 
   check = Check { loads: @proposed else panic("the require rules this out"), verdict }
   was_last_resort = @allocation.is_settled()
+  if verdict is :deliverable {
+    @batch_size = 2 * loads_added(@allocation.loads, check.loads)
+  } else {
+    @setback = check
+  }
+
   @allocation.record(check)
-  if verdict is not :deliverable { _ = @allocation.stop_at(check) }
-  @proposed = if was_last_resort { none } else { next_proposal(@allocation) }
+
+  // Once all but one load of the setback are confirmed, it needn't be checked again.
+  if @setback is some(setback) and @allocation.stop_at(setback) {
+    @setback = none
+    @batch_size = 1
+  }
+
+  @proposed = if was_last_resort { none } else { next_proposal(@allocation, @batch_size, @setback) }
 }
 
-fn next_proposal(allocation: Allocation) -> List<Loads>? {
+fn loads_added(before: [Loads], after: [Loads]) -> i128 {
+  after.sum(loads => i128(loads)) - before.sum(loads => i128(loads))
+}
+
+fn next_proposal(allocation: Allocation, batch_size: i128, setback: Check?) -> List<Loads>? {
   claim if result is some(loads) { allocation.may_become(loads) } else { allocation.is_settled() }
 
   if not allocation.is_settled() {
-    return raise(allocation.request, allocation.ceilings, allocation.loads, 1)
+    count = match setback {
+      some(check) => min(batch_size, loads_added(allocation.loads, check.loads) / 2)
+      none => batch_size
+    }
+
+    return raise(allocation.request, allocation.ceilings, allocation.loads, count)
   }
 
   // Even a plan with no loads has to be confirmed, so that's the last resort.

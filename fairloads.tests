@@ -65,6 +65,25 @@ test "no neighborhoods make an empty plan" {
   expect run([], _ => :deliverable).plan == Plan { loads: [], stops: [], shortfall_liters: [] }
 }
 
+test "one check is enough when everything can be delivered" {
+  expect run([dry(100, 5_000), dry(300, 70)], _ => :deliverable).checks
+    == [Check { loads: [500, 7], verdict: :deliverable }]
+}
+
+test "thousands of loads take a few checks, and then one for each neighborhood" {
+  city = List.filled_by(50, index => dry(1_000 + 37 * index, 2_000))
+  outcome = run(city, loads => yes_if(loads.sum() <= 5_000))
+  expect outcome.plan is some(plan) and plan.loads.sum() == 5_000
+  expect outcome.checks.size <= 50 + 20
+}
+
+test "a vast request costs little when the fleet is small" {
+  most = Int.max_value()
+  vast = Neighborhood { ..dry(most, most), capacity_liters: most }
+  outcome = run(List.filled(20, vast), loads => yes_if(loads.sum(each => i128(each)) <= 60))
+  expect outcome.plan?.loads == List.filled(20, Loads(3))
+}
+
 // The numbers are small, so that ties and full tanks are common.
 type Residents = Int where 1 <= it <= 6
 type Liters = Int where 0 <= it <= 90
@@ -145,4 +164,9 @@ test "a planner that only says yes or times out shows no shortage" (town: Town, 
   })
 
   expect outcome.plan is some(plan) and not plan.stops.has(Stop.refused)
+}
+
+test "no set of loads is checked twice" (town: Town, fleet_hours: u8) {
+  outcome = run(neighborhoods_of(town), loads => yes_if(can_deliver(town, fleet_hours, loads)))
+  expect Set.of(outcome.checks.map(check => check.loads)).size == outcome.checks.size
 }
