@@ -21,3 +21,4 @@
 ## Other rules
 - Of two neighborhoods that are equally badly served, the one that's listed first goes first.
 - All loads in one allocation are the same size.
+- A neighborhood is only stopped for a timeout when the same check has timed out twice.

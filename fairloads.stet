@@ -61,22 +61,27 @@ export fn Search.answer(edit self, verdict: Verdict) {
     and @allocation.checks == old @allocation.checks + [Check { loads, verdict }]
 
   check = Check { loads: @proposed else panic("the require rules this out"), verdict }
-  was_last_resort = @allocation.is_settled()
+  is_repeat = @setback == check
+  is_hopeless = @allocation.is_settled() and (verdict is :undeliverable or is_repeat)
   if verdict is :deliverable {
     @batch_size = 2 * loads_added(@allocation.loads, check.loads)
+    if @setback?.loads == check.loads { @setback = none }
   } else {
     @setback = check
   }
 
   @allocation.record(check)
 
-  // Once all but one load of the setback are confirmed, it needn't be checked again.
-  if @setback is some(setback) and @allocation.stop_at(setback) {
+  // Once all but one load of the setback are confirmed, a refusal needn't be checked again. A
+  // timeout is, or one slow moment early on would end the whole search when it got this far.
+  if @setback is some(setback)
+      and (setback.verdict is :undeliverable or is_repeat)
+      and @allocation.stop_at(setback) {
     @setback = none
     @batch_size = 1
   }
 
-  @proposed = if was_last_resort { none } else { next_proposal(@allocation, @batch_size, @setback) }
+  @proposed = if is_hopeless { none } else { next_proposal(@allocation, @batch_size, @setback) }
 }
 
 fn loads_added(before: [Loads], after: [Loads]) -> i128 {
@@ -88,7 +93,7 @@ fn next_proposal(allocation: Allocation, batch_size: i128, setback: Check?) -> L
 
   if not allocation.is_settled() {
     count = match setback {
-      some(check) => min(batch_size, loads_added(allocation.loads, check.loads) / 2)
+      some(check) => min(batch_size, max(loads_added(allocation.loads, check.loads) / 2, 1))
       none => batch_size
     }
 

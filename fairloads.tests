@@ -61,6 +61,11 @@ test "there's no plan if the planner confirms nothing" {
   expect run([dry(100, each(0, 30))], _ => verdict).plan is none
 }
 
+test "the check of a plan with no loads gets a second try too" {
+  var verdicts: List<Verdict> = [:deliverable, :timed_out]
+  expect run([dry(100, 0)], _ => verdicts.pop() else panic("asked too often")).plan?.loads == [0]
+}
+
 test "no neighborhoods make an empty plan" {
   expect run([], _ => :deliverable).plan == Plan { loads: [], stops: [], shortfall_liters: [] }
 }
@@ -169,4 +174,21 @@ test "a planner that only says yes or times out shows no shortage" (town: Town, 
 test "no set of loads is checked twice" (town: Town, fleet_hours: u8) {
   outcome = run(neighborhoods_of(town), loads => yes_if(can_deliver(town, fleet_hours, loads)))
   expect Set.of(outcome.checks.map(check => check.loads)).size == outcome.checks.size
+}
+
+test "one timeout, wherever it falls, doesn't change the loads" (town: Town, fleet_hours: u8) {
+  expected = model_loads(town, fleet_hours)
+  for slow_check in 0..20 {
+    var count = 0
+    outcome = run(neighborhoods_of(town), loads => {
+      count += 1
+      if count == slow_check + 1 {
+        :timed_out
+      } else {
+        yes_if(can_deliver(town, fleet_hours, loads))
+      }
+    })
+
+    expect outcome.plan?.loads == expected
+  }
 }
