@@ -6,6 +6,7 @@ import (
 	"context"
 	"errors"
 	"fmt"
+	"time"
 )
 
 // A Request is one day's question, or one shift's.
@@ -14,6 +15,9 @@ type Request struct {
 	LoadLiters int64
 	// Of two neighborhoods that are equally badly served, the earlier one goes first.
 	Neighborhoods []Neighborhood
+	// CheckTimeout sets the deadline of the context that the planner gets for each check. Zero means
+	// no limit.
+	CheckTimeout time.Duration
 }
 
 // A Neighborhood is served as well as its stored and delivered water, less its shortfall, divided
@@ -35,7 +39,10 @@ type Neighborhood struct {
 // A Planner says whether a whole set of loads can be delivered together. loads[i] is the total for
 // Neighborhoods[i], and all may be zero. The slice is the planner's to keep or change.
 //
-// It's called on Allocate's goroutine, for one set at a time. An error ends the allocation.
+// It's called on Allocate's goroutine, for one set at a time, and should return soon after its
+// context ends. A timeout error, such as context.DeadlineExceeded, counts as Unknown. So does
+// anything but Deliverable once the context has ended, since a search that was cut short has
+// disproved nothing. Any other error ends the allocation.
 type Planner func(ctx context.Context, loads []int64) (Verdict, error)
 
 // A Verdict is a planner's answer. The zero value isn't one, so that it can't be given by mistake.
@@ -101,38 +108,86 @@ var (
 
 // Allocate gives each load to the worst-served neighborhood that can still take one.
 //
-// Any plan that it returns is the last set of loads that the planner called Deliverable. If the
-// planner fails, it returns that error along with the plan so far, which is nil if there's none.
+// Any plan that it returns is the last set of loads that the planner called Deliverable. If ctx
+// ends or the planner fails, it returns that error along with the plan so far, which is nil if
+// there's none.
 //
 // Any number of goroutines may call it at once.
 func Allocate(ctx context.Context, request Request, planner Planner) (Plan, error) {
+	if request.CheckTimeout < 0 {
+		return nil, fmt.Errorf("%w: CheckTimeout can't be negative", ErrBadRequest)
+	}
 	s, err := newSearch(request)
 	if err != nil {
 		return nil, err
 	}
 	defer s.close()
 
-	interruption := run(ctx, s, planner)
+	interruption := run(ctx, s, planner, request.CheckTimeout)
 	plan, err := s.plan()
 	return plan, errors.Join(interruption, err)
 }
 
 // run puts each of the search's proposals to the planner.
-func run(ctx context.Context, s *search, planner Planner) error {
+func run(ctx context.Context, s *search, planner Planner, timeout time.Duration) error {
 	for {
 		loads, ok, err := s.proposal()
 		if err != nil || !ok {
 			return err
 		}
-		verdict, err := planner(ctx, loads)
-		if err != nil {
-			return fmt.Errorf("fairloads: the planner failed: %w", err)
+		if err := ended(ctx); err != nil {
+			return err
 		}
-		if _, ok := verdicts[verdict]; !ok {
-			return fmt.Errorf("fairloads: the planner answered %d, which isn't a Verdict", verdict)
+		verdict, err := check(ctx, planner, loads, timeout)
+		if err != nil {
+			return err
+		}
+		// If the whole allocation's time ran out, that isn't the fault of this check.
+		if err := ended(ctx); err != nil && verdict == Unknown {
+			return err
 		}
 		if err := s.answer(verdict); err != nil {
 			return err
 		}
 	}
+}
+
+// check asks the planner about one set of loads, and decides what its answer shows.
+func check(ctx context.Context, planner Planner, loads []int64, timeout time.Duration) (Verdict, error) {
+	if timeout > 0 {
+		var cancel context.CancelFunc
+		ctx, cancel = context.WithTimeout(ctx, timeout)
+		defer cancel()
+	}
+
+	verdict, err := planner(ctx, loads)
+	_, isVerdict := verdicts[verdict]
+	switch {
+	case err == nil && verdict == Deliverable:
+		return Deliverable, nil
+	case ended(ctx) != nil || isTimeout(err):
+		return Unknown, nil
+	case err != nil:
+		return 0, fmt.Errorf("fairloads: the planner failed: %w", err)
+	case !isVerdict:
+		return 0, fmt.Errorf("fairloads: the planner answered %d, which isn't a Verdict", verdict)
+	}
+	return verdict, nil
+}
+
+// ended is ctx.Err, except that it doesn't wait for the context's timer to fire. A planner that
+// watches the deadline on its own clock can give up just before that.
+func ended(ctx context.Context) error {
+	if err := ctx.Err(); err != nil {
+		return err
+	}
+	if deadline, ok := ctx.Deadline(); ok && !time.Now().Before(deadline) {
+		return context.DeadlineExceeded
+	}
+	return nil
+}
+
+func isTimeout(err error) bool {
+	var timeout interface{ Timeout() bool }
+	return errors.Is(err, context.DeadlineExceeded) || errors.As(err, &timeout) && timeout.Timeout()
 }

@@ -66,6 +66,7 @@ func TestNoNeighborhoods(t *testing.T) {
 func TestBadFiguresAreNamed(t *testing.T) {
 	for message, spoil := range map[string]func(*Request){
 		"a load has to be":         func(r *Request) { r.LoadLiters = 0 },
+		"CheckTimeout can't be":    func(r *Request) { r.CheckTimeout = -1 },
 		`1 ("b"): it needs`:        func(r *Request) { r.Neighborhoods[1].Residents = 0 },
 		`1 ("b"): liters can't be`: func(r *Request) { r.Neighborhoods[1].StoredLiters = -1 },
 		`0 ("a"): it stores more`:  func(r *Request) { r.Neighborhoods[0].StoredLiters = 1001 },

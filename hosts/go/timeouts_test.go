@@ -1,0 +1,114 @@
+package fairloads_test
+
+import (
+	"context"
+	"errors"
+	"fmt"
+	"os"
+	"slices"
+	"testing"
+	"time"
+
+	. "fairloads"
+)
+
+// slowPast confirms up to this many loads, and leaves any larger set to slow.
+func slowPast(trips int64, slow func(context.Context) (Verdict, error)) Planner {
+	return func(ctx context.Context, loads []int64) (Verdict, error) {
+		if total(loads) > trips {
+			return slow(ctx)
+		}
+		return Deliverable, nil
+	}
+}
+
+func TestNoKindOfTimeoutIsAShortage(t *testing.T) {
+	for name, kind := range map[string]struct {
+		limit time.Duration
+		slow  func(context.Context) (Verdict, error)
+	}{
+		"says that it doesn't know": {0, func(context.Context) (Verdict, error) {
+			return Unknown, nil
+		}},
+		"has a timeout of its own": {0, func(context.Context) (Verdict, error) {
+			return Undeliverable, fmt.Errorf("solver: %w", os.ErrDeadlineExceeded)
+		}},
+		"returns its context's error": {time.Millisecond, func(ctx context.Context) (Verdict, error) {
+			<-ctx.Done()
+			return 0, ctx.Err()
+		}},
+		"returns an error of its own when it's stopped": {time.Millisecond, func(ctx context.Context) (Verdict, error) {
+			<-ctx.Done()
+			return 0, errors.New("signal: killed")
+		}},
+		"says no when it's stopped": {time.Millisecond, func(ctx context.Context) (Verdict, error) {
+			<-ctx.Done()
+			return Undeliverable, nil
+		}},
+		"says no by its own clock": {time.Millisecond, func(ctx context.Context) (Verdict, error) {
+			for deadline, _ := ctx.Deadline(); time.Now().Before(deadline); {
+			}
+			return Undeliverable, nil
+		}},
+	} {
+		t.Run(name, func(t *testing.T) {
+			request := twoWards()
+			request.CheckTimeout = kind.limit
+			plan, err := Allocate(t.Context(), request, slowPast(8, kind.slow))
+			expectPlan(t, plan, err, Plan{{"a", 2, TimedOut, 80}, {"b", 6, HeldBack, 40}})
+		})
+	}
+}
+
+func TestALateYesStillCounts(t *testing.T) {
+	request := twoWards()
+	request.CheckTimeout = time.Millisecond
+	plan, err := Allocate(t.Context(), request, func(ctx context.Context, _ []int64) (Verdict, error) {
+		<-ctx.Done()
+		return Deliverable, nil
+	})
+	expectPlan(t, plan, err, Plan{{"a", 10, RequestMet, 0}, {"b", 10, RequestMet, 0}})
+}
+
+func TestARefusalInTimeIsAShortage(t *testing.T) {
+	request := twoWards()
+	request.CheckTimeout = time.Hour
+	plan, err := Allocate(t.Context(), request, fleet(8))
+	expectPlan(t, plan, err, Plan{{"a", 2, Refused, 80}, {"b", 6, Refused, 40}})
+}
+
+func TestCancelingDuringAnyCheckKeepsWhatWasConfirmed(t *testing.T) {
+	for last := 1; ; last++ {
+		ctx, cancel := context.WithCancel(t.Context())
+		defer cancel()
+		confirmed, checks := []int64{}, 0
+		plan, err := Allocate(ctx, twoWards(), func(ctx context.Context, loads []int64) (Verdict, error) {
+			if checks++; checks == last {
+				cancel()
+				return Undeliverable, nil // It was cut short, so this mustn't be believed.
+			}
+			if total(loads) <= 8 {
+				confirmed = loads
+			}
+			return fleet(8)(ctx, loads)
+		})
+		if checks < last {
+			return // It finished before it was canceled, so every check has been tried.
+		}
+		if checks != last || !errors.Is(err, context.Canceled) || !slices.Equal(plan.Loads(), confirmed) {
+			t.Fatalf("check %d: got %v and error %v, want the loads %v", last, plan, err, confirmed)
+		}
+		if plan != nil && plan[1].Stop != Interrupted {
+			t.Errorf("check %d: got %v", last, plan)
+		}
+	}
+}
+
+func TestAnEndedContextStartsNoCheck(t *testing.T) {
+	ctx, cancel := context.WithTimeout(t.Context(), 0)
+	defer cancel()
+	plan, err := Allocate(ctx, twoWards(), nil)
+	if plan != nil || !errors.Is(err, context.DeadlineExceeded) || !errors.Is(err, ErrNothingConfirmed) {
+		t.Errorf("got %v and error %v", plan, err)
+	}
+}
