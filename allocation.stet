@@ -9,6 +9,13 @@ import ./request { Loads, Request, most_loads, shortfall_after, storable_loads, 
 // The planner's answer about one set of loads.
 pub type Verdict = deliverable | undeliverable | timed_out
 
+// What to do when it's unknown whether the worst-served neighborhood can take its next load.
+pub type OnTimeout =
+  // Add no more loads, since any other would be out of turn if it can.
+  | halt
+  // Go on with the others, so that tankers aren't left idle.
+  | pass_over
+
 pub data Check { loads: List<Loads>, verdict: Verdict }
 
 // Why a neighborhood didn't get one more load.
@@ -31,6 +38,7 @@ pub data Plan { loads: List<Loads>, stops: List<Stop>, shortfall_liters: List<In
 
 pub type Allocation {
   pub readonly request: Request,
+  pub readonly on_timeout: OnTimeout,
   pub readonly loads: List<Loads>,
   // At first nobody has any loads, and the planner hasn't confirmed even that.
   pub readonly is_confirmed: Bool = false,
@@ -45,7 +53,7 @@ pub type Allocation {
   claim is_fair(@request, @ceilings, @loads) and @stops.size == @loads.size
   claim @is_confirmed == @checks.any(check => check.verdict is :deliverable)
   claim if @is_confirmed { @checks.has(Check { loads: @loads, verdict: :deliverable }) }
-  claim if @is_halted { @stops.has(:timed_out) }
+  claim if @is_halted { @on_timeout is :halt and @stops.has(:timed_out) }
   claim every index in 0..@loads.size {
     @ceilings[index] <= most_loads(@request.neighborhoods[index], @request.load_liters)
   }
@@ -58,8 +66,9 @@ pub type Allocation {
         and next_load_got(:undeliverable, @request, @checks, @loads, index)
       :timed_out => @loads[index] == @ceilings[index]
         and next_load_got(:timed_out, @request, @checks, @loads, index)
-        and @is_halted
-        and nobody_passed(@request, @loads, index, @loads[index])
+        and if @on_timeout is :halt {
+          @is_halted and nobody_passed(@request, @loads, index, @loads[index])
+        }
       :held_back | :interrupted => false
     }
   }
@@ -92,8 +101,8 @@ pub spec fn next_load_got(
   }
 }
 
-pub fn Allocation.new(take request: Request) -> Allocation {
-  claim result.request == request and result.checks.is_empty()
+pub fn Allocation.new(take request: Request, on_timeout: OnTimeout) -> Allocation {
+  claim result.request == request and result.on_timeout == on_timeout and result.checks.is_empty()
   claim not result.is_halted and not result.is_confirmed
 
   load_liters = request.load_liters
@@ -103,7 +112,7 @@ pub fn Allocation.new(take request: Request) -> Allocation {
     if is_room_enough { Stop.request_met } else { Stop.storage_full }
   })
 
-  Allocation { loads: List.filled(ceilings.size, Loads(0)), request, ceilings, stops }
+  Allocation { loads: List.filled(ceilings.size, Loads(0)), request, on_timeout, ceilings, stops }
 }
 
 // Whether there are no more increases to try.
@@ -163,7 +172,7 @@ pub fn Allocation.stop_at(edit self, check: Check) -> Bool {
     @stops[index] = :refused
   } else {
     @stops[index] = :timed_out
-    @is_halted = true
+    if @on_timeout is :halt { @is_halted = true }
   }
 
   true

@@ -12,13 +12,13 @@ fn dry(capacity_liters: Int, requested_liters: Int) -> Neighborhood {
 
 // Three equally dry neighborhoods, which the planner has confirmed can have one load each.
 fn one_load_each() -> Allocation {
-  var allocation = Allocation(Request(10, [dry(99, 10), dry(99, 30), dry(25, 30)]))
+  var allocation = Allocation(Request(10, [dry(99, 10), dry(99, 30), dry(25, 30)]), :halt)
   allocation.record(Check { loads: [1, 1, 1], verdict: :deliverable })
   allocation
 }
 
 test "there's no plan until the planner confirms one" {
-  var allocation = Allocation(Request(10, [dry(99, 10)]))
+  var allocation = Allocation(Request(10, [dry(99, 10)]), :halt)
   allocation.record(Check { loads: [1], verdict: each(Verdict.undeliverable, Verdict.timed_out) })
   expect allocation.plan() is none
 }

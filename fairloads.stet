@@ -10,7 +10,7 @@
 
 must only panic explicitly
 
-import ./allocation { Allocation, Check, Plan, Verdict, covers_request, next_load_got }
+import ./allocation { Allocation, Check, OnTimeout, Plan, Verdict, covers_request, next_load_got }
 import ./order { has_room_for, is_fair, nobody_passed, raise }
 import ./request { BadRequest, Loads, Neighborhood, Request, shortfall_after }
 
@@ -34,15 +34,20 @@ pub type Search {
       and is_fair(@allocation.request, @allocation.ceilings, check.loads)
   }
 
-export fn Search.new(load_liters: Int, neighborhoods: [Neighborhood]) -> Search fails BadRequest {
+export fn Search.new(
+  load_liters: Int,
+  neighborhoods: [Neighborhood],
+  on_timeout: OnTimeout,
+) -> Search fails BadRequest {
   claim succeeds == (load_liters >= 1 and neighborhoods.all(each => each.flaw() is none))
   claim if succeeds {
     result.allocation.request.load_liters == load_liters
       and result.allocation.request.neighborhoods == neighborhoods
+      and result.allocation.on_timeout == on_timeout
       and result.allocation.checks.is_empty()
   }
 
-  allocation = Allocation(Request(load_liters, neighborhoods))
+  allocation = Allocation(Request(load_liters, neighborhoods), on_timeout)
   Search { proposed: allocation.ceilings, batch_size: neighborhoods.size, allocation }
 }
 
@@ -57,6 +62,7 @@ export fn Search.proposal(self) -> List<Loads>? {
 export fn Search.answer(edit self, verdict: Verdict) {
   require @proposed is not none, "the search has finished"
   claim @allocation.request == old @allocation.request
+  claim @allocation.on_timeout == old @allocation.on_timeout
   claim old @proposed is some(loads)
     and @allocation.checks == old @allocation.checks + [Check { loads, verdict }]
 
@@ -109,6 +115,7 @@ fn next_proposal(allocation: Allocation, batch_size: i128, setback: Check?) -> L
 export fn Search.plan(self) -> Plan? {
   spec request = @allocation.request
   spec checks = @allocation.checks
+  spec halts = @allocation.on_timeout is :halt
 
   claim (result is none) == checks.all(check => check.verdict is not :deliverable)
 
@@ -124,7 +131,8 @@ export fn Search.plan(self) -> Plan? {
     }
   }
 
-  // Each stop is true, and nobody who could have taken another load was passed.
+  // Each stop is true, and nobody who could have taken another load was passed, unless its check
+  // timed out and the caller chose to pass over those.
   claim if result is some(plan) {
     plan.stops.size == plan.loads.size and every index, loads in plan.loads {
       match plan.stops[index] {
@@ -132,9 +140,9 @@ export fn Search.plan(self) -> Plan? {
         :storage_full => not has_room_for(request, index, loads + 1)
         :refused => next_load_got(:undeliverable, request, checks, plan.loads, index)
         :timed_out => next_load_got(:timed_out, request, checks, plan.loads, index)
-          and nobody_passed(request, plan.loads, index, loads)
+          and if halts { nobody_passed(request, plan.loads, index, loads) }
         :held_back =>
-          plan.stops.has(:timed_out) and nobody_passed(request, plan.loads, index, loads)
+          halts and plan.stops.has(:timed_out) and nobody_passed(request, plan.loads, index, loads)
         :interrupted => @proposed is not none and nobody_passed(request, plan.loads, index, loads)
       }
     }

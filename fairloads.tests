@@ -14,8 +14,12 @@ fn dry(residents: Int, requested_liters: Int) -> Neighborhood {
 
 data Run { plan: Plan?, checks: List<Check> }
 
-fn run(neighborhoods: [Neighborhood], planner: fn([Loads]) -> Verdict) -> Run {
-  var search = Search(load_liters, neighborhoods), checks = List<Check>()
+fn run(
+  neighborhoods: [Neighborhood],
+  planner: fn([Loads]) -> Verdict,
+  on_timeout: OnTimeout = :halt,
+) -> Run {
+  var search = Search(load_liters, neighborhoods, on_timeout), checks = List<Check>()
   while search.proposal() is some(loads) {
     verdict = planner(loads)
     checks.push(Check { loads, verdict })
@@ -156,9 +160,13 @@ test "the loads are those of a plain model" (town: Town, fleet_hours: u8) {
   expect outcome.plan?.loads == model_loads(town, fleet_hours)
 }
 
-test "any answers at all end in the last confirmed loads" (town: Town, verdicts: List<Verdict>) {
+test "any answers at all end in the last confirmed loads" (
+  town: Town,
+  verdicts: List<Verdict>,
+  on_timeout: OnTimeout,
+) {
   var left = copy verdicts
-  outcome = run(neighborhoods_of(town), _ => left.pop() else :deliverable)
+  outcome = run(neighborhoods_of(town), _ => left.pop() else :deliverable, on_timeout)
   confirmed = outcome.checks.last_where(check => check.verdict is :deliverable)
   expect outcome.plan?.loads == confirmed?.loads
 }
@@ -191,4 +199,17 @@ test "one timeout, wherever it falls, doesn't change the loads" (town: Town, fle
 
     expect outcome.plan?.loads == expected
   }
+}
+
+test "passing over timeouts uses the whole fleet, and shows no shortage" (
+  town: Town,
+  fleet_hours: u8,
+) {
+  outcome = run(neighborhoods_of(town), loads => {
+    if can_deliver(town, fleet_hours, loads) { :deliverable } else { :timed_out }
+  }, :pass_over)
+
+  expect outcome.plan?.loads == model_loads(town, fleet_hours)
+  expect outcome.plan is some(plan)
+    and plan.stops.all(stop => stop is :request_met | :storage_full | :timed_out)
 }

@@ -18,6 +18,10 @@ type Request struct {
 	// CheckTimeout sets the deadline of the context that the planner gets for each check. Zero means
 	// no limit.
 	CheckTimeout time.Duration
+	// PassOverTimeouts lets the others go on when the check of the worst-served neighborhood's next
+	// load times out twice. That keeps tankers busy, but they may get loads that it could have had.
+	// Without this, no more loads are added.
+	PassOverTimeouts bool
 }
 
 // A Neighborhood is served as well as its stored and delivered water, less its shortfall, divided

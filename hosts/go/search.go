@@ -60,6 +60,10 @@ func newSearch(request Request) (*search, error) {
 		}
 	}
 	slice := C.fairloads_NeighborhoodSlice{data: unsafe.SliceData(figures), size: C.size_t(len(figures))}
+	onTimeout := C.fairloads_OnTimeout(C.fairloads_OnTimeout_halt)
+	if request.PassOverTimeouts {
+		onTimeout = C.fairloads_OnTimeout_pass_over
+	}
 
 	s := &search{
 		heap:          (*C.fairloads_Heap)(C.calloc(1, C.sizeof_fairloads_Heap)),
@@ -67,7 +71,7 @@ func newSearch(request Request) (*search, error) {
 	}
 	var result C.fairloads_SearchOrBadRequest
 	err := call(func() C.fairloads_TryStatus {
-		return C.fairloads_try_Search_new(s.heap, C.int64_t(request.LoadLiters), slice, &result)
+		return C.fairloads_try_Search_new(s.heap, C.int64_t(request.LoadLiters), slice, onTimeout, &result)
 	})
 	if err == nil && result.kind == C.fairloads_SearchOrBadRequest_failed {
 		err = s.badRequest((*C.fairloads_BadRequest)(unsafe.Pointer(&result.anon0)))

@@ -60,6 +60,22 @@ func TestNoKindOfTimeoutIsAShortage(t *testing.T) {
 	}
 }
 
+func TestTimeoutsArePassedOverOnlyOnRequest(t *testing.T) {
+	hardToRoute := func(_ context.Context, loads []int64) (Verdict, error) {
+		if loads[0] > 1 {
+			return Unknown, nil
+		}
+		return Deliverable, nil
+	}
+	request := twoWards()
+	plan, err := Allocate(t.Context(), request, hardToRoute)
+	expectPlan(t, plan, err, Plan{{"a", 1, TimedOut, 90}, {"b", 3, HeldBack, 70}})
+
+	request.PassOverTimeouts = true
+	plan, err = Allocate(t.Context(), request, hardToRoute)
+	expectPlan(t, plan, err, Plan{{"a", 1, TimedOut, 90}, {"b", 10, RequestMet, 0}})
+}
+
 func TestALateYesStillCounts(t *testing.T) {
 	request := twoWards()
 	request.CheckTimeout = time.Millisecond
