@@ -213,3 +213,20 @@ test "passing over timeouts uses the whole fleet, and shows no shortage" (
   expect outcome.plan is some(plan)
     and plan.stops.all(stop => stop is :request_met | :storage_full | :timed_out)
 }
+
+// A set is at most 72 loads away, so 8 checks narrow it down to one load, and one more repeats it.
+test "the search ends whatever the planner keeps saying" (
+  town: Town,
+  first: Verdict,
+  rest: List<Verdict>,
+  on_timeout: OnTimeout,
+) {
+  verdicts = [first] + rest
+  most_checks = 9 * (town.sum(place => place.room / load_liters) + town.size + 1)
+  var count = 0
+  _ = run(neighborhoods_of(town), _ => {
+    count += 1
+    if count > most_checks { panic("the search isn't getting anywhere") }
+    verdicts[count % verdicts.size]
+  }, on_timeout)
+}
