@@ -4,9 +4,11 @@
 1. **May others go ahead when the check of the worst-served neighborhood's next load times out?**
    It may still be able to take that load, so serving a better-served one could break rule 3. But
    stopping can leave tankers idle. We stop, unless the caller asks to pass it over.
-2. **What is a shortfall?** We take it to be liters that were requested, could have been stored and
-   weren't delivered. It adds up from day to day until it's delivered. Water that couldn't have been
-   stored isn't counted, or a neighborhood could get to the front by asking for too much.
+2. **What is a shortfall?** We take it to be liters that were requested and not delivered, for any
+   reason, and it adds up from day to day until it's delivered. Leaving out what couldn't be stored
+   would starve crowded neighborhoods with small tanks. The price is that requests are trusted. In
+   a long shortage, one that asks for much less per resident than the rest may get nothing, so the
+   caller should work out all requests by one standard, and may write off old shortfalls.
 3. **Is a part of a deliverable set always deliverable?** We assume so. Batches rely on it, and so
    does not asking again for a neighborhood that was refused.
 
@@ -16,7 +18,7 @@
 3. Each extra load goes to the worst-served neighborhood that can still take one.
 4. I'm told of a shortage only when my planner really refused that load, and never because a check
    timed out.
-5. Water that a neighborhood asked for and had room for is either delivered or carried forward.
+5. Water that a neighborhood asked for is either delivered or carried forward.
 
 ## Other rules
 - Of two neighborhoods that are equally badly served, the one that's listed first goes first.

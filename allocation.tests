@@ -33,7 +33,7 @@ test "a plan says what stopped each neighborhood, and what it's short of" {
   expect allocation.plan() == Plan {
     loads: [1, 1, 2],
     stops: [:request_met, :refused, :storage_full],
-    shortfall_liters: [0, 20, 0],
+    shortfall_liters: [0, 20, 10],
   }
 }
 

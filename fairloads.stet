@@ -12,7 +12,7 @@ must only panic explicitly
 
 import ./allocation { Allocation, Check, OnTimeout, Plan, Verdict, covers_request, next_load_got }
 import ./order { has_room_for, is_fair, nobody_passed, raise }
-import ./request { BadRequest, Loads, Neighborhood, Request, shortfall_after }
+import ./request { BadRequest, Loads, Neighborhood, Request }
 
 pub type Search {
   allocation: Allocation,
@@ -151,8 +151,9 @@ export fn Search.plan(self) -> Plan? {
   // What's carried forward is what was owed and not delivered.
   claim if result is some(plan) {
     plan.shortfall_liters.size == plan.loads.size and every index, loads in plan.loads {
-      plan.shortfall_liters[index]
-        == shortfall_after(request.neighborhoods[index], request.load_liters, loads)
+      neighborhood = request.neighborhoods[index]
+      owed = neighborhood.requested_liters + neighborhood.shortfall_liters
+      plan.shortfall_liters[index] == max(owed - loads * request.load_liters, 0)
     }
   }
 

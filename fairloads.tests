@@ -230,3 +230,18 @@ test "the search ends whatever the planner keeps saying" (
     verdicts[count % verdicts.size]
   }, on_timeout)
 }
+
+// All three ask for the same per resident, but the last can only store a third of that.
+test "in a long shortage, a crowded neighborhood with a small tank gets its turn" {
+  var town = [dry(100, 10), dry(100, 10), Neighborhood { ..dry(300, 30), capacity_liters: 10 }]
+  var served = Set<Int>()
+  for _ in 0..6 {
+    plan = run(town, loads => yes_if(loads.sum() <= 1)).plan else panic("one load is deliverable")
+    for index in 0..town.size {
+      town[index].shortfall_liters = plan.shortfall_liters[index]
+      if plan.loads[index] > 0 { served.add(index) }
+    }
+  }
+
+  expect served.size == town.size
+}

@@ -77,17 +77,11 @@ pub fn most_loads(neighborhood: Checked, load_liters: LoadSize) -> Loads {
   min(storable_loads(neighborhood, load_liters), wanted_loads(neighborhood, load_liters))
 }
 
-// The liters to carry forward once it has had these loads. A request only counts as far as it could
-// have been stored, so that asking for too much doesn't earn a place at the front tomorrow.
+// The liters to carry forward once it has had these loads. That includes water that it had no room
+// for. Otherwise its shortfall would grow more slowly than those of neighborhoods with larger
+// tanks, and in a long shortage its turn would never come.
 pub fn shortfall_after(neighborhood: Checked, load_liters: LoadSize, loads: Loads) -> Int {
   require loads <= storable_loads(neighborhood, load_liters)
-  spec asked = neighborhood.shortfall_liters + neighborhood.requested_liters
-  spec usable =
-    neighborhood.shortfall_liters + storable_loads(neighborhood, load_liters) * load_liters
 
-  claim result == max(min(asked, usable) - loads * load_liters, 0)
-
-  room = storable_loads(neighborhood, load_liters) * load_liters
-  owed = neighborhood.shortfall_liters + min(neighborhood.requested_liters, room)
-  max(owed - loads * load_liters, 0)
+  max(neighborhood.requested_liters + neighborhood.shortfall_liters - loads * load_liters, 0)
 }

@@ -25,16 +25,16 @@ test "a shortfall grows by what's missed, and shrinks by what's made up" {
     == [22_000, 13_000, 4_000, 0]
 }
 
-test "asking for more than the tanks hold earns no extra shortfall" {
-  greedy = Neighborhood { ..ward, requested_liters: 1_000_000 }
-  expect most_loads(greedy, 9_000) == 3
-  expect shortfall_after(greedy, 9_000, 3) == 0
-  expect shortfall_after(greedy, 9_000, 1) == 18_000
+test "water that there's no room for is still owed" {
+  crowded = Neighborhood { ..ward, requested_liters: 100_000 }
+  expect most_loads(crowded, 9_000) == 3
+  expect shortfall_after(crowded, 9_000, 3) == 73_000
+  expect shortfall_after(crowded, 9_000, 1) == 91_000
 }
 
 test "full tanks don't wipe out an earlier shortfall" {
   full = Neighborhood { ..ward, stored_liters: 40_000, shortfall_liters: 50_000 }
-  expect shortfall_after(full, 9_000, 0) == 50_000
+  expect shortfall_after(full, 9_000, 0) == 60_000
 }
 
 test "bad figures are refused, with where and why" {

@@ -52,7 +52,7 @@ func TestEveryFigureReachesTheLibrary(t *testing.T) {
 	}}
 	plan, err := Allocate(t.Context(), request, fleet(6))
 	expectPlan(t, plan, err, Plan{
-		{"small tank", 2, StorageFull, 0},
+		{"small tank", 2, StorageFull, 70},
 		{"missed out", 3, RequestMet, 0},
 		{"well off", 1, Refused, 20},
 	})
