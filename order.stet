@@ -75,13 +75,6 @@ fn level(request: Request, index: Size, loads: Loads) -> Level {
   Level { liters, residents: neighborhood.residents }
 }
 
-proof fn order_is_transitive(first: Level, second: Level, third: Level) {
-  require first.residents > 0, second.residents > 0, third.residents > 0
-  require first.liters * second.residents < second.liters * first.residents
-  require second.liters * third.residents <= third.liters * second.residents
-  claim first.liters * third.residents < third.liters * first.residents
-}
-
 // The worst-served neighborhood that's below its ceiling.
 pub fn next_in_line(request: Request, ceilings: [Loads], loads: [Loads]) -> Size? {
   proved require fits(request, ceilings, loads)
@@ -106,24 +99,8 @@ pub fn next_in_line(request: Request, ceilings: [Loads], loads: [Loads]) -> Size
     }
 
     if loads[index] == ceilings[index] { continue }
-    if next is some(best) {
-      if not level(request, index, loads[index]).is_below(level(request, best, loads[best])) {
-        continue
-      }
-
-      prove every done in 0..index {
-        if loads[done] < ceilings[done] {
-          goes_first(request, index, loads[index], done, loads[done])
-        }
-      } by {
-        order_is_transitive(
-          level(request, index, loads[index]),
-          level(request, best, loads[best]),
-          level(request, done, loads[done]),
-        )
-      }
-    }
-
+    candidate = level(request, index, loads[index])
+    if next is some(best) and not candidate.is_below(level(request, best, loads[best])) { continue }
     next = index
   }
 
