@@ -1,0 +1,90 @@
+package fairloads_test
+
+import (
+	"context"
+	"errors"
+	"fmt"
+	"net"
+	"net/url"
+	"os"
+	"slices"
+	"strings"
+	"syscall"
+	"testing"
+	"time"
+
+	. "fairloads"
+)
+
+// What a planner may return beside an error. None of them counts.
+var anyVerdict = []Verdict{0, Deliverable, Undeliverable, Unknown}
+
+// httpError is what an http.Client returns when its request fails for this reason.
+func httpError(reason error) error {
+	return &url.Error{Op: "Post", URL: "/routes", Err: reason}
+}
+
+// breakAfterOneYes returns Allocate's error when the planner confirms one set and then gives this
+// answer. That has to end the allocation at once, with nobody refused or timed out.
+func breakAfterOneYes(t *testing.T, verdict Verdict, reason error) error {
+	t.Helper()
+	request := twoWards()
+	request.CheckTimeout = time.Hour
+	isConfirmed, failures := false, 0
+	plan, err := Allocate(t.Context(), request, func(ctx context.Context, loads []int64) (Verdict, error) {
+		if isConfirmed {
+			failures++
+			return verdict, reason
+		}
+		isConfirmed = total(loads) <= 8
+		return fleet(8)(ctx, loads)
+	})
+	if failures != 1 || !slices.Equal(plan, Plan{{"a", 1, Interrupted, 90}, {"b", 1, Interrupted, 90}}) {
+		t.Errorf("verdict %d and error %v: got %v after %d failures", verdict, reason, plan, failures)
+	}
+	return err
+}
+
+func TestAnErrorThatIsntATimeoutReachesTheCaller(t *testing.T) {
+	refused := &net.OpError{Op: "dial", Net: "tcp", Err: syscall.ECONNREFUSED}
+	for _, reason := range []error{
+		errors.New("no map"),
+		context.Canceled, // Of some context of the planner's own.
+
+		// These have a Timeout method, which returns false.
+		refused,
+		httpError(refused),
+		fmt.Errorf("solver: %w", &os.PathError{Op: "open", Path: "roads", Err: syscall.ENOENT}),
+	} {
+		for _, verdict := range anyVerdict {
+			if err := breakAfterOneYes(t, verdict, reason); !errors.Is(err, reason) {
+				t.Errorf("verdict %d: got error %v, want %v", verdict, err, reason)
+			}
+		}
+	}
+}
+
+func TestAnAnswerThatIsntAVerdictIsAnError(t *testing.T) {
+	for _, verdict := range []Verdict{-1, 0, Unknown + 1, 256 + Deliverable} {
+		err := breakAfterOneYes(t, verdict, nil)
+		if err == nil || !strings.Contains(err.Error(), "isn't a Verdict") {
+			t.Errorf("verdict %d: got error %v", verdict, err)
+		}
+	}
+}
+
+func TestATimeoutErrorNeitherConfirmsNorRefuses(t *testing.T) {
+	for _, reason := range []error{
+		context.DeadlineExceeded,
+		httpError(&net.OpError{Op: "dial", Net: "tcp", Err: syscall.ETIMEDOUT}),
+		httpError(fmt.Errorf("retrying: %w", context.DeadlineExceeded)), // Its own Timeout is false.
+	} {
+		for _, verdict := range anyVerdict {
+			t.Run(fmt.Sprintf("%v/verdict %d", reason, verdict), func(t *testing.T) {
+				slow := func(context.Context) (Verdict, error) { return verdict, reason }
+				plan, err := Allocate(t.Context(), twoWards(), slowPast(8, slow))
+				expectPlan(t, plan, err, Plan{{"a", 2, TimedOut, 80}, {"b", 6, HeldBack, 40}})
+			})
+		}
+	}
+}
