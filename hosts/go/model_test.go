@@ -1,0 +1,106 @@
+package fairloads_test
+
+import (
+	"context"
+	"math"
+	"math/big"
+	"math/rand/v2"
+	"slices"
+	"strconv"
+	"testing"
+
+	. "fairloads"
+)
+
+// modelPlan is the spec, read plainly, for a fleet that can make this many trips. It hands out one
+// load at a time, and shares no code with the library.
+func modelPlan(request Request, trips int64) Plan {
+	tanks := slices.Clone(request.Neighborhoods)
+	plan := Plan{}
+	for _, n := range tanks {
+		plan = append(plan, Share{Name: n.Name, ShortfallLiters: n.RequestedLiters + n.ShortfallLiters})
+	}
+	for ; ; trips-- {
+		var worst int
+		var least *big.Rat
+		for i, n := range tanks {
+			switch {
+			case plan[i].ShortfallLiters == 0:
+				plan[i].Stop = RequestMet
+			case n.CapacityLiters-n.StoredLiters < request.LoadLiters:
+				plan[i].Stop = StorageFull
+			default:
+				plan[i].Stop = Refused
+				perResident := big.NewRat(n.StoredLiters-n.ShortfallLiters, n.Residents)
+				if least == nil || perResident.Cmp(least) < 0 {
+					worst, least = i, perResident
+				}
+			}
+		}
+		if least == nil || trips == 0 {
+			return plan
+		}
+		tanks[worst].StoredLiters += request.LoadLiters
+		plan[worst].Loads++
+		plan[worst].ShortfallLiters = max(plan[worst].ShortfallLiters-request.LoadLiters, 0)
+	}
+}
+
+// closeTown has loads of this many bits. Its figures are all near a whole number of loads, and its
+// neighborhoods are nearly the same size, so one liter or one resident often decides the plan.
+func closeTown(random *rand.Rand, bits int) Request {
+	figure := func(bits int) int64 { return 1<<(bits-1) + random.Int64N(1<<(bits-1)) }
+	request, residents := Request{LoadLiters: figure(bits)}, figure(1+random.IntN(62))
+	liters := func() int64 { return max(random.Int64N(4)*request.LoadLiters+random.Int64N(3)-1, 0) }
+	for i := range random.IntN(7) {
+		stored := liters()
+		request.Neighborhoods = append(request.Neighborhoods, Neighborhood{
+			Name:            strconv.Itoa(i),
+			Residents:       residents + random.Int64N(3),
+			CapacityLiters:  stored + liters(),
+			StoredLiters:    stored,
+			RequestedLiters: liters(),
+			ShortfallLiters: liters(),
+		})
+	}
+	return request
+}
+
+func TestPlansAreAPlainModelsForFiguresOfEverySize(t *testing.T) {
+	random := rand.New(rand.NewPCG(1, 2))
+	for bits := 1; bits <= 60; bits++ { // A tank of six such loads needs all 63.
+		for range 100 {
+			request, trips := closeTown(random, bits), random.Int64N(10)
+			plan, err := Allocate(t.Context(), request, fleet(trips))
+			if want := modelPlan(request, trips); err != nil || !slices.Equal(plan, want) {
+				t.Fatalf("%d trips for %+v: got %v and error %v, want %v", trips, request, plan, err, want)
+			}
+		}
+	}
+}
+
+func TestAVastTankThatsNearlyFullIsntOverfilled(t *testing.T) {
+	for _, stored := range []int64{1 << 32, 1<<53 + 1, math.MaxInt64 - 29} {
+		request := Request{LoadLiters: 10, Neighborhoods: []Neighborhood{
+			{Name: "lake", Residents: 1, CapacityLiters: stored + 29, StoredLiters: stored, RequestedLiters: 90},
+		}}
+		plan, err := Allocate(t.Context(), request, fleet(9))
+		expectPlan(t, plan, err, Plan{{"lake", 2, StorageFull, 70}})
+	}
+}
+
+func TestTheMostLoadsReachThePlannerAndThePlan(t *testing.T) {
+	const most = math.MaxInt64
+	request := Request{LoadLiters: 1, Neighborhoods: []Neighborhood{
+		{Name: "a", Residents: 1, CapacityLiters: most, RequestedLiters: most},
+	}}
+	var confirmed []int64
+	plan, err := Allocate(t.Context(), request, func(_ context.Context, loads []int64) (Verdict, error) {
+		confirmed = loads
+		return Deliverable, nil
+	})
+	expectPlan(t, plan, err, Plan{{"a", most, RequestMet, 0}})
+	if want := []int64{most}; !slices.Equal(confirmed, want) || !slices.Equal(plan.Loads(), want) {
+		t.Errorf("the planner confirmed %v, and the plan has %v", confirmed, plan.Loads())
+	}
+}
