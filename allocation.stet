@@ -3,7 +3,7 @@
 
 must only panic explicitly
 
-import ./order { has_room_for, is_fair, nobody_passed }
+import ./order { has_room_for, is_fair, is_within, nobody_passed }
 import ./request { Loads, Request, most_loads, shortfall_after, storable_loads, wanted_loads }
 
 // The planner's answer about one set of loads.
@@ -53,6 +53,11 @@ pub type Allocation {
   claim is_fair(@request, @ceilings, @loads) and @stops.size == @loads.size
   claim @is_confirmed == @checks.any(check => check.verdict is :deliverable)
   claim if @is_confirmed { @checks.has(Check { loads: @loads, verdict: :deliverable }) }
+  claim if not @is_confirmed { @loads.all(loads => loads == 0) }
+  claim every check in @checks {
+    if check.verdict is :deliverable { is_within(check.loads, @loads) }
+  }
+
   claim if @is_halted { @on_timeout is :halt and @stops.has(:timed_out) }
   claim every index in 0..@loads.size {
     @ceilings[index] <= most_loads(@request.neighborhoods[index], @request.load_liters)
@@ -121,7 +126,7 @@ pub fn Allocation.is_settled(self) -> Bool { @is_halted or @loads == @ceilings }
 // Whether these loads may be put to the planner: they keep all that's confirmed, and add fairly.
 pub spec fn Allocation.may_become(self, loads: [Loads]) -> Bool {
   is_fair(@request, @ceilings, loads)
-    and (every index in 0..loads.size { @loads[index] <= loads[index] })
+    and is_within(@loads, loads)
     and (not @is_halted or loads == @loads)
 }
 

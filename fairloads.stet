@@ -11,7 +11,7 @@
 must only panic explicitly
 
 import ./allocation { Allocation, Check, OnTimeout, Plan, Verdict, covers_request, next_load_got }
-import ./order { has_room_for, is_fair, nobody_passed, raise }
+import ./order { has_room_for, is_fair, is_within, nobody_passed, raise }
 import ./request { BadRequest, Loads, Neighborhood, Request }
 
 pub type Search {
@@ -27,6 +27,11 @@ pub type Search {
     @allocation.may_become(loads)
   } else {
     @allocation.is_settled()
+  }
+  claim if @allocation.is_settled() {
+    @proposed is none or not @allocation.is_confirmed
+  } else {
+    @batch_size >= 1 and @proposed is some(loads) and loads.sum() > @allocation.loads.sum()
   }
   claim if @setback is some(check) {
     @allocation.checks.has(check)
@@ -54,6 +59,18 @@ export fn Search.new(
 // The loads for the planner to check, with a number for each neighborhood, or none at the end.
 export fn Search.proposal(self) -> List<Loads>? {
   claim result == @proposed
+
+  // It keeps every load that the planner has confirmed, and adds at least one.
+  claim if result is some(loads) {
+    every check in @allocation.checks {
+      if check.verdict is :deliverable { is_within(check.loads, loads) and check.loads != loads }
+    }
+  }
+
+  // The set with no loads is only proposed once there's no load left to try.
+  claim if result is some(loads) and loads.sum() == 0 {
+    @allocation.is_halted or @allocation.ceilings == loads
+  }
 
   @proposed
 }
@@ -91,6 +108,8 @@ export fn Search.answer(edit self, verdict: Verdict) {
 }
 
 fn loads_added(before: [Loads], after: [Loads]) -> i128 {
+  claim result == after.sum() - before.sum()
+
   after.sum(loads => i128(loads)) - before.sum(loads => i128(loads))
 }
 
@@ -122,6 +141,13 @@ export fn Search.plan(self) -> Plan? {
   // The planner confirmed exactly these loads.
   claim if result is some(plan) {
     checks.has(Check { loads: plan.loads, verdict: :deliverable })
+  }
+
+  // No load that it confirmed is left out.
+  claim if result is some(plan) {
+    every check in checks {
+      if check.verdict is :deliverable { is_within(check.loads, plan.loads) }
+    }
   }
 
   // Nobody receives more than they can store, or a whole load more than they're owed.

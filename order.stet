@@ -53,6 +53,11 @@ pub spec fn fits(request: Request, ceilings: [Loads], loads: [Loads]) -> Bool {
     }
 }
 
+// Whether `larger` has every load that `loads` has.
+pub spec fn is_within(loads: [Loads], larger: [Loads]) -> Bool {
+  loads.size == larger.size and every index in 0..loads.size { loads[index] <= larger[index] }
+}
+
 pub spec fn has_room_for(request: Request, index: Int, loads: Int) -> Bool {
   require 0 <= index < request.neighborhoods.size
 
@@ -111,7 +116,8 @@ pub fn next_in_line(request: Request, ceilings: [Loads], loads: [Loads]) -> Size
 pub fn raise(request: Request, ceilings: [Loads], loads: [Loads], count: i128) -> List<Loads> {
   proved require is_fair(request, ceilings, loads)
   claim is_fair(request, ceilings, result)
-  claim every index in 0..loads.size { loads[index] <= result[index] }
+  claim is_within(loads, result)
+  claim result.sum() == min(loads.sum() + max(count, 0), ceilings.sum())
 
   var raised = copy loads, left = count
   while left > 0 and next_in_line(request, ceilings, raised) is some(next) {
