@@ -85,9 +85,18 @@ pub spec fn covers_request(request: Request, index: Int, loads: Int) -> Bool {
   loads * request.load_liters >= neighborhood.requested_liters + neighborhood.shortfall_liters
 }
 
-// Whether the planner gave this verdict on one more load for `index`, in a set whose other loads
-// were all ahead of that one in line, and are all in `loads`. So a refusal can't be due to a load
-// that went to someone better served, or to one that isn't being delivered.
+// Whether a check is reason enough to give up on its set: it was refused, or has timed out twice.
+pub spec fn is_final(checks: [Check], check: Check) -> Bool {
+  match check.verdict {
+    :deliverable => false
+    :undeliverable => checks.has(check)
+    :timed_out => checks.count_of(check) >= 2
+  }
+}
+
+// Whether this was the planner's final verdict on one more load for `index`, in a set whose other
+// loads were all ahead of that one in line, and are all in `loads`. So a refusal can't be due to a
+// load that went to someone better served, or to one that isn't being delivered.
 pub spec fn next_load_got(
   verdict: Verdict,
   request: Request,
@@ -99,6 +108,7 @@ pub spec fn next_load_got(
 
   any check in checks {
     check.verdict == verdict
+      and is_final(checks, check)
       and check.loads.size == loads.size
       and check.loads[index] == loads[index] + 1
       and (every other in 0..loads.size { other == index or check.loads[other] <= loads[other] })
@@ -166,7 +176,7 @@ pub fn Allocation.single_increase(self, loads: [Loads]) -> Size? {
 // Stops raising a neighborhood, if the check that didn't pass was of just its next load. A batch
 // that doesn't pass says nothing about any one neighborhood, so then this returns false.
 pub fn Allocation.stop_at(edit self, check: Check) -> Bool {
-  proved require @checks.has(check) and check.verdict is not :deliverable
+  proved require is_final(@checks, check)
   proved require is_fair(@request, @ceilings, check.loads)
   claim @request == old @request and @loads == old @loads and @checks == old @checks
   claim if not result { @ceilings == old @ceilings and @is_halted == old @is_halted }

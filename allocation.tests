@@ -49,6 +49,7 @@ test "a timeout isn't a refusal, and holds back those who are behind it in line"
   var allocation = one_load_each()
   timeout = Check { loads: [1, 2, 1], verdict: :timed_out }
   allocation.record(timeout)
+  allocation.record(timeout)
   expect allocation.stop_at(timeout)
   expect allocation.plan()?.stops == [:request_met, :timed_out, :held_back]
 }

@@ -158,7 +158,7 @@ export fn Search.plan(self) -> Plan? {
   }
 
   // Each stop is true, and nobody who could have taken another load was passed, unless its check
-  // timed out and the caller chose to pass over those.
+  // timed out twice and the caller chose to pass over those.
   claim if result is some(plan) {
     plan.stops.size == plan.loads.size and every index, loads in plan.loads {
       match plan.stops[index] {

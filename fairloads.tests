@@ -54,6 +54,15 @@ test "a timeout isn't called a shortage, and nobody better served gets ahead" {
     == Plan { loads: [1, 1], stops: [:timed_out, :held_back], shortfall_liters: [20, 20] }
 }
 
+test "a load is given up when its check has timed out twice" {
+  outcome = run([dry(100, 10)], loads => {
+    if loads[0] > 0 { :timed_out } else { :deliverable }
+  }, each(OnTimeout.all))
+
+  expect outcome.checks.map(check => check.loads[0]) == [1, 1, 0]
+  expect outcome.plan?.stops == [:timed_out]
+}
+
 test "a plan with no loads is confirmed too" {
   outcome = run([dry(100, 30)], loads => yes_if(loads[0] == 0))
   expect outcome.plan?.loads == [0]
