@@ -140,6 +140,15 @@ pub spec fn Allocation.may_become(self, loads: [Loads]) -> Bool {
     and (not @is_halted or loads == @loads)
 }
 
+// Whether even the set with no loads has been refused, or has timed out twice.
+pub spec fn Allocation.is_hopeless(self) -> Bool {
+  any check in @checks {
+    check.loads.size == @request.neighborhoods.size
+      and check.loads.all(loads => loads == 0)
+      and is_final(@checks, check)
+  }
+}
+
 // Takes in the planner's answer. This is the only way that anybody gets a load.
 pub fn Allocation.record(edit self, check: Check) {
   proved require @may_become(check.loads)

@@ -33,6 +33,7 @@ pub type Search {
   } else {
     @batch_size >= 1 and @proposed is some(loads) and loads.sum() > @allocation.loads.sum()
   }
+  claim if @proposed is none and not @allocation.is_confirmed { @allocation.is_hopeless() }
   claim if @setback is some(check) {
     @allocation.checks.has(check)
       and check.verdict is not :deliverable
@@ -137,6 +138,9 @@ export fn Search.plan(self) -> Plan? {
   spec halts = @allocation.on_timeout is :halt
 
   claim (result is none) == checks.all(check => check.verdict is not :deliverable)
+
+  // The search never ends with no plan before it has tried the set with no loads.
+  claim if result is none and @proposed is none { @allocation.is_hopeless() }
 
   // The planner confirmed exactly these loads.
   claim if result is some(plan) {

@@ -71,7 +71,9 @@ test "a plan with no loads is confirmed too" {
 
 test "there's no plan if the planner confirms nothing" {
   verdict = each(Verdict.undeliverable, Verdict.timed_out)
-  expect run([dry(100, each(0, 30))], _ => verdict).plan is none
+  outcome = run([dry(100, each(0, 30))], _ => verdict, each(OnTimeout.all))
+  expect outcome.plan is none
+  expect outcome.checks.last() == Check { loads: [0], verdict }
 }
 
 test "the check of a plan with no loads gets a second try too" {
