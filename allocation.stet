@@ -140,6 +140,8 @@ pub spec fn Allocation.may_become(self, loads: [Loads]) -> Bool {
     and (not @is_halted or loads == @loads)
 }
 
+pub spec fn Allocation.added_by(self, loads: [Loads]) -> Int { loads.sum() - @loads.sum() }
+
 // Whether even the set with no loads has been refused, or has timed out twice.
 pub spec fn Allocation.is_hopeless(self) -> Bool {
   any check in @checks {
@@ -167,6 +169,7 @@ pub fn Allocation.record(edit self, check: Check) {
 // The neighborhood that `loads` gives one more load, if that's all that it changes.
 pub fn Allocation.single_increase(self, loads: [Loads]) -> Size? {
   proved require loads.size == @loads.size
+  claim (result is not none) == (is_within(@loads, loads) and @added_by(loads) == 1)
   claim if result is some(index) {
     index < loads.size
       and loads[index] == @loads[index] + 1
@@ -188,6 +191,8 @@ pub fn Allocation.stop_at(edit self, check: Check) -> Bool {
   proved require is_final(@checks, check)
   proved require is_fair(@request, @ceilings, check.loads)
   claim @request == old @request and @loads == old @loads and @checks == old @checks
+  claim result == (is_within(@loads, check.loads) and @added_by(check.loads) == 1)
+  claim if result { @ceilings.sum() < (old @ceilings).sum() }
   claim if not result { @ceilings == old @ceilings and @is_halted == old @is_halted }
 
   index = @single_increase(check.loads) else return false

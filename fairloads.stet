@@ -12,7 +12,7 @@ must only panic explicitly
 
 import ./allocation { Allocation, Check, OnTimeout, Plan, Verdict, covers_request, next_load_got }
 import ./order { has_room_for, is_fair, is_within, nobody_passed, raise }
-import ./request { BadRequest, Loads, Neighborhood, Request }
+import ./request { BadRequest, Loads, Neighborhood, Request, most_loads }
 
 pub type Search {
   allocation: Allocation,
@@ -31,7 +31,7 @@ pub type Search {
   claim if @allocation.is_settled() {
     @proposed is none or not @allocation.is_confirmed
   } else {
-    @batch_size >= 1 and @proposed is some(loads) and loads.sum() > @allocation.loads.sum()
+    @batch_size >= 1 and @proposed is some(loads) and @allocation.added_by(loads) >= 1
   }
   claim if @proposed is none and not @allocation.is_confirmed { @allocation.is_hopeless() }
   claim if @setback is some(check) {
@@ -40,11 +40,30 @@ pub type Search {
       and is_fair(@allocation.request, @allocation.ceilings, check.loads)
   }
 
+  claim @allocation.checks.size + @most_checks_left() <= most_checks(@allocation.request)
+
+// A limit on a whole search: four checks for each load that's wanted and would fit, and two more.
+spec fn most_checks(request: Request) -> Int {
+  4 * request.neighborhoods.sum(each => most_loads(each, request.load_liters)) + 2
+}
+
+// Every answer makes this smaller. It either decides some loads, or halves the batch, or is the
+// first timeout of a batch that can't be halved. A load counts for three checks, since deciding it
+// may also make the next batch a load larger, and give that batch a second try.
+spec fn Search.most_checks_left(self) -> Int {
+  loads = @proposed else return 0
+  undecided = @allocation.added_by(@allocation.ceilings)
+  batch = @allocation.added_by(loads)
+  is_second_try = batch <= 1 and @setback == Check { loads, verdict: :timed_out }
+  3 * undecided + batch + if is_second_try { 1 } else { 2 }
+}
+
 export fn Search.new(
   load_liters: Int,
   neighborhoods: [Neighborhood],
   on_timeout: OnTimeout,
 ) -> Search fails BadRequest {
+  claim terminates
   claim succeeds == (load_liters >= 1 and neighborhoods.all(each => each.flaw() is none))
   claim if succeeds {
     result.allocation.request.load_liters == load_liters
@@ -59,7 +78,11 @@ export fn Search.new(
 
 // The loads for the planner to check, with a number for each neighborhood, or none at the end.
 export fn Search.proposal(self) -> List<Loads>? {
+  claim terminates
   claim result == @proposed
+
+  // The search ends, whatever the planner answers.
+  claim if result is not none { @allocation.checks.size < most_checks(@allocation.request) }
 
   // It keeps every load that the planner has confirmed, and adds at least one.
   claim if result is some(loads) {
@@ -83,6 +106,8 @@ export fn Search.answer(edit self, verdict: Verdict) {
   claim @allocation.on_timeout == old @allocation.on_timeout
   claim old @proposed is some(loads)
     and @allocation.checks == old @allocation.checks + [Check { loads, verdict }]
+  claim 0 <= @most_checks_left() < (old self).most_checks_left()
+  claim terminates
 
   check = Check { loads: @proposed else panic("the require rules this out"), verdict }
   is_repeat = @setback == check
@@ -116,6 +141,23 @@ fn loads_added(before: [Loads], after: [Loads]) -> i128 {
 
 fn next_proposal(allocation: Allocation, batch_size: i128, setback: Check?) -> List<Loads>? {
   claim if result is some(loads) { allocation.may_become(loads) } else { allocation.is_settled() }
+  claim if allocation.is_settled() {
+    if allocation.is_confirmed { result is none } else { result == allocation.loads }
+  }
+
+  claim if not allocation.is_settled() and batch_size >= 1 {
+    result is some(loads) and 1 <= allocation.added_by(loads) <= batch_size
+  }
+
+  // A setback is halved, or if it's of a single load, asked about again.
+  claim if not allocation.is_settled()
+      and batch_size >= 1
+      and result is some(loads)
+      and setback is some(check)
+      and allocation.may_become(check.loads) {
+    distance = allocation.added_by(check.loads)
+    allocation.added_by(loads) <= max(distance / 2, 1) and if distance == 1 { loads == check.loads }
+  }
 
   if not allocation.is_settled() {
     count = match setback {
@@ -137,6 +179,7 @@ export fn Search.plan(self) -> Plan? {
   spec checks = @allocation.checks
   spec halts = @allocation.on_timeout is :halt
 
+  claim terminates
   claim (result is none) == checks.all(check => check.verdict is not :deliverable)
 
   // The search never ends with no plan before it has tried the set with no loads.

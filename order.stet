@@ -65,6 +65,15 @@ pub spec fn has_room_for(request: Request, index: Int, loads: Int) -> Bool {
   neighborhood.stored_liters + loads * request.load_liters <= neighborhood.capacity_liters
 }
 
+// There's only one fair way to share out a given number of loads.
+proof fn one_fair_set(request: Request, ceilings: [Loads], a: [Loads], b: [Loads]) {
+  spec are_fair = is_fair(request, ceilings, a) and is_fair(request, ceilings, b)
+
+  claim if are_fair and a.sum() == b.sum() { a == b }
+
+  prove if are_fair { is_within(a, b) or is_within(b, a) }
+}
+
 // Water per resident. It's kept as a fraction, since rounding could put two in the wrong order.
 data Level { liters: Int, residents: Int }
 
@@ -118,6 +127,11 @@ pub fn raise(request: Request, ceilings: [Loads], loads: [Loads], count: i128) -
   claim is_fair(request, ceilings, result)
   claim is_within(loads, result)
   claim result.sum() == min(loads.sum() + max(count, 0), ceilings.sum())
+  claim every other: List<Loads> {
+    if is_fair(request, ceilings, other) and other.sum() == result.sum() { other == result }
+  } by {
+    one_fair_set(request, ceilings, other, result)
+  }
 
   var raised = copy loads, left = count
   while left > 0 and next_in_line(request, ceilings, raised) is some(next) {
