@@ -60,13 +60,19 @@ pub type Allocation {
 
   claim if @is_halted { @on_timeout is :halt and @stops.has(:timed_out) }
   claim every index in 0..@loads.size {
-    @ceilings[index] <= most_loads(@request.neighborhoods[index], @request.load_liters)
+    most = most_loads(@request.neighborhoods[index], @request.load_liters)
+    if @stops[index] is :refused | :timed_out {
+      @ceilings[index] < most
+    } else {
+      @ceilings[index] == most
+    }
   }
 
   claim every index in 0..@loads.size {
     match @stops[index] {
       :request_met => covers_request(@request, index, @ceilings[index])
       :storage_full => not has_room_for(@request, index, @ceilings[index] + 1)
+        and not covers_request(@request, index, @ceilings[index])
       :refused => @loads[index] == @ceilings[index]
         and next_load_got(:undeliverable, @request, @checks, @loads, index)
       :timed_out => @loads[index] == @ceilings[index]

@@ -221,6 +221,24 @@ export fn Search.plan(self) -> Plan? {
     }
   }
 
+  // Nobody is reported as short of water that they didn't ask for, or of a tanker that they'd have
+  // no room for.
+  claim if result is some(plan) {
+    every index, stop in plan.stops {
+      loads = plan.loads[index]
+      if covers_request(request, index, loads) {
+        stop is :request_met
+      } else {
+        stop is :storage_full or has_room_for(request, index, loads + 1)
+      }
+    }
+  }
+
+  // However many checks time out, they show no shortage.
+  claim if result is some(plan) and plan.stops.has(:refused) {
+    checks.any(check => check.verdict is :undeliverable)
+  }
+
   // What's carried forward is what was owed and not delivered.
   claim if result is some(plan) {
     plan.shortfall_liters.size == plan.loads.size and every index, loads in plan.loads {

@@ -45,6 +45,11 @@ test "a neighborhood that can't be reached doesn't stop the others" {
     == Plan { loads: [0, 3], stops: [:refused, :request_met], shortfall_liters: [30, 0] }
 }
 
+test "a request that just fills the tanks is met" {
+  outcome = run([Neighborhood { ..dry(100, 30), capacity_liters: 30 }], _ => :deliverable)
+  expect outcome.plan == Plan { loads: [3], stops: [:request_met], shortfall_liters: [0] }
+}
+
 test "a timeout isn't called a shortage, and nobody better served gets ahead" {
   outcome = run([dry(900, 30), dry(100, 30)], loads => {
     if loads[0] > 1 { :timed_out } else { :deliverable }

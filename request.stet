@@ -74,6 +74,12 @@ pub fn wanted_loads(neighborhood: Checked, load_liters: LoadSize) -> Loads {
 
 // The most that it would get if there were tankers enough.
 pub fn most_loads(neighborhood: Checked, load_liters: LoadSize) -> Loads {
+  spec room = neighborhood.capacity_liters - neighborhood.stored_liters
+  spec owed = neighborhood.requested_liters + neighborhood.shortfall_liters
+
+  claim result * load_liters <= room and (result - 1) * load_liters < owed
+  claim (result + 1) * load_liters > room or result * load_liters >= owed
+
   min(storable_loads(neighborhood, load_liters), wanted_loads(neighborhood, load_liters))
 }
 
