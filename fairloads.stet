@@ -65,6 +65,7 @@ export fn Search.new(
 ) -> Search fails BadRequest {
   claim terminates
   claim succeeds == (load_liters >= 1 and neighborhoods.all(each => each.flaw() is none))
+  claim if fails :neighborhood(bad) { neighborhoods.get(bad.index)?.flaw() == bad.flaw }
   claim if succeeds {
     result.allocation.request.load_liters == load_liters
       and result.allocation.request.neighborhoods == neighborhoods

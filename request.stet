@@ -28,6 +28,12 @@ pub type Checked = Neighborhood where it.flaw() is none
 pub data Request { load_liters: LoadSize, neighborhoods: List<Checked> }
 
 pub fn Neighborhood.flaw(self) -> Flaw? {
+  claim (result is none)
+    == (@residents >= 1
+      and 0 <= @stored_liters <= @capacity_liters
+      and min(@requested_liters, @shortfall_liters) >= 0
+      and @requested_liters + @shortfall_liters <= Int.max_value())
+
   if @residents < 1 { return :no_residents }
   if @capacity_liters < 0 or @stored_liters < 0 or @requested_liters < 0 or @shortfall_liters < 0 {
     return :negative_liters
