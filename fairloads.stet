@@ -64,6 +64,7 @@ export fn Search.new(
   on_timeout: OnTimeout,
 ) -> Search fails BadRequest {
   claim terminates
+  claim never panics
   claim succeeds == (load_liters >= 1 and neighborhoods.all(each => each.flaw() is none))
   claim if fails :neighborhood(bad) { neighborhoods.get(bad.index)?.flaw() == bad.flaw }
   claim if succeeds {
@@ -80,6 +81,7 @@ export fn Search.new(
 // The loads for the planner to check, with a number for each neighborhood, or none at the end.
 export fn Search.proposal(self) -> List<Loads>? {
   claim terminates
+  claim never panics
   claim result == @proposed
 
   // The search ends, whatever the planner answers.
@@ -109,6 +111,7 @@ export fn Search.answer(edit self, verdict: Verdict) {
     and @allocation.checks == old @allocation.checks + [Check { loads, verdict }]
   claim 0 <= @most_checks_left() < (old self).most_checks_left()
   claim terminates
+  claim never panics
 
   check = Check { loads: @proposed else panic("the require rules this out"), verdict }
   is_repeat = @setback == check
@@ -181,6 +184,7 @@ export fn Search.plan(self) -> Plan? {
   spec halts = @allocation.on_timeout is :halt
 
   claim terminates
+  claim never panics
   claim (result is none) == checks.all(check => check.verdict is not :deliverable)
 
   // The search never ends with no plan before it has tried the set with no loads.
