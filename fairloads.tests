@@ -102,6 +102,21 @@ test "thousands of loads take a few checks, and then one for each neighborhood" 
   expect outcome.checks.size <= 50 + 20
 }
 
+// It takes up to 13 checks to halve a batch of 5,000 down to one load, and 13 to double it back.
+test "batches grow again after a timeout" {
+  city = [dry(100, 50_000), dry(300, 50_000)]
+  usual = run(city, loads => yes_if(loads.sum() <= 5_000))
+  slow_check = each(1..=20)
+  var count = 0
+  outcome = run(city, loads => {
+    count += 1
+    if count == slow_check { :timed_out } else { yes_if(loads.sum() <= 5_000) }
+  })
+
+  expect outcome.plan == usual.plan
+  expect outcome.checks.size <= usual.checks.size + 2 * 13
+}
+
 test "a vast request costs little when the fleet is small" {
   most = Int.max_value()
   vast = Neighborhood { ..dry(most, most), capacity_liters: most }
