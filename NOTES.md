@@ -19,6 +19,7 @@
 4. I'm told of a shortage only when my planner really refused that load, and never because a check
    timed out.
 5. Water that a neighborhood asked for is either delivered or carried forward.
+6. The search ends, whatever my planner answers.
 
 ## Other rules
 - Of two neighborhoods that are equally badly served, the one that's listed first goes first.

@@ -86,20 +86,44 @@ Velachery: 2 loads, refused by the planner, 7000 L short
 ## What's proved
 These hold of the Stet library for every input and whatever the planner answers, even if the search
 is stopped early.
-- A plan's loads are exactly a set that the planner confirmed. There's a plan if it confirmed any.
+- A plan's loads are exactly a set that the planner confirmed, and no confirmed load is left out.
+  There's a plan if it confirmed any. A search only finishes with no plan once the set with no loads
+  has been refused, or has timed out twice.
 - Nobody gets more than they can store, or a whole load more than they're owed.
 - Nobody gets a load ahead of a worse-served neighborhood that wants one and has room for it, unless
   the planner refused that one's next load, or it timed out and you chose to pass over it.
 - `Refused` means that the planner really answered "undeliverable" to that neighborhood's next load,
-  in a set whose other loads were all ahead of it in line and are all in the plan. `RequestMet`,
-  `StorageFull` and `TimedOut` are true too, and a finished search leaves nobody `Interrupted`.
+  in a set whose other loads were all ahead of it in line and are all in the plan. `TimedOut` means
+  that one and the same such set timed out twice. Either way, the load was wanted and would have fit.
+- `RequestMet` and `StorageFull` are true too. Nobody is `HeldBack` unless another is `TimedOut`, and
+  a finished search leaves nobody `Interrupted`.
 - Each shortfall is the request plus the earlier shortfall, less what's delivered, and at least 0.
-- No arithmetic overflows.
+- Each proposal keeps every confirmed load and adds at least one. The only exception is the set with
+  no loads, which is proposed when nothing is confirmed and there's no load left to try.
+- The search ends. At the very worst it takes four checks for each load that's wanted and would fit,
+  and two more.
+- Figures are accepted exactly when a load is at least one liter, and each neighborhood has a
+  resident, no negative liters, no more stored than its capacity, and a request and a shortfall
+  whose sum fits in an int64.
+- No arithmetic overflows, and no call panics or runs forever.
 
-It's **assumed** that a set that was refused doesn't become deliverable when loads are added to it.
-A refused neighborhood isn't asked about again.
+### Where the proofs stop
+- It's **assumed** that a set that was refused doesn't become deliverable when loads are added to it.
+  A refused neighborhood isn't asked about again.
+- They're about the figures and verdicts that reach the Stet library, and the plan that leaves it.
+  **None of the Go code is proved,** and it's Go that decides which answers count as timeouts.
+- They don't cover time or memory. `Allocate` waits for a planner that ignores its context.
+- That a finished search is given no more answers is **checked at run time**.
 
-These are **only tested**: that the search ends, and how few checks it takes; that its loads equal
-those of a plain model that asks about one load at a time; which figures are rejected; and all of
-the Go code, which passes the questions and answers along, and treats a refusal that comes after
-its deadline as a timeout.
+### What's only tested
+- That batches take far fewer checks than the limit above, also after a timeout.
+- That the loads equal those of a plain model that asks about one load at a time.
+- Which reason is given for a rejected figure.
+- The Go package:
+  - Figures of every size reach the library and come back exactly, judged by a second plain model.
+  - A refusal that comes after its check's deadline is a timeout, and so is a timeout error. Other
+    errors that come in time reach the caller, with the plan so far.
+  - If the caller's context ends during a check, the planner is told, and only a yes still counts.
+  - Any number of goroutines may call `Allocate` at once.
+  - Each call frees its memory however it ends, and memory doesn't grow with the checks. These tests
+    need glibc 2.33 or later, and are skipped elsewhere.
