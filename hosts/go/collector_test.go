@@ -9,8 +9,10 @@ import (
 	"sync"
 	"testing"
 	"time"
+	"unsafe"
 
 	. "fairloads"
+	"fairloads/internal/cmemory"
 )
 
 // whileCollecting has many goroutines repeat some work, while the garbage collector runs nonstop.
@@ -52,4 +54,25 @@ func TestAPlannerThatOftenFailsDoesntCrashTheProgram(t *testing.T) {
 			t.Errorf("got %v and error %v", plan, err)
 		}
 	})
+}
+
+// freedAddress is in Go's heap, but too far up for the small objects of a test to use it again.
+func freedAddress() uintptr {
+	defer runtime.GC()
+	block := make([]byte, 64<<20)
+	return uintptr(unsafe.Pointer(&block[len(block)-8]))
+}
+
+// C leaves the unused part of a result as whatever was on its stack.
+func TestTheCollectorNeverSeesWhatCLeftOnItsStack(t *testing.T) {
+	address := freedAddress()
+	litter := func() { cmemory.LitterStack(address) }
+	for name, allocate := range everyOutcome(t, litter) {
+		t.Run(name, func(t *testing.T) {
+			whileCollecting(500*time.Millisecond, func() {
+				litter()
+				allocate()
+			})
+		})
+	}
 }
