@@ -3,6 +3,13 @@ package fairloads
 // #cgo LDFLAGS: ${SRCDIR}/lib/libfairloads.a
 // #include <stdlib.h>
 // #include "lib/fairloads.h"
+//
+// typedef struct {
+//   fairloads_Heap heap;
+//   fairloads_SearchOrBadRequest search;
+//   fairloads_IntListOrNone proposal;
+//   fairloads_PlanOrNone plan;
+// } workspace;
 import "C"
 
 import (
@@ -42,9 +49,10 @@ var flaws = map[C.fairloads_Flaw]string{
 
 // search is the Stet library's Search, for one call of Allocate.
 type search struct {
-	// All that the library allocates is in this heap, which has to be in C's memory.
-	heap          *C.fairloads_Heap
-	handle        C.fairloads_Search
+	// All that the library writes to is here, in C's memory. A result that's none has stale addresses
+	// in its pointer fields, so in a Go variable it would crash the garbage collector.
+	c             *C.workspace
+	handle        *C.fairloads_Search // This points into c.
 	neighborhoods []Neighborhood
 }
 
@@ -66,12 +74,12 @@ func newSearch(request Request) (*search, error) {
 	}
 
 	s := &search{
-		heap:          (*C.fairloads_Heap)(C.calloc(1, C.sizeof_fairloads_Heap)),
+		c:             (*C.workspace)(C.calloc(1, C.sizeof_workspace)),
 		neighborhoods: slices.Clone(request.Neighborhoods),
 	}
-	var result C.fairloads_SearchOrBadRequest
+	result := &s.c.search
 	err := call(func() C.fairloads_TryStatus {
-		return C.fairloads_try_Search_new(s.heap, C.int64_t(request.LoadLiters), slice, onTimeout, &result)
+		return C.fairloads_try_Search_new(&s.c.heap, C.int64_t(request.LoadLiters), slice, onTimeout, result)
 	})
 	if err == nil && result.kind == C.fairloads_SearchOrBadRequest_failed {
 		err = s.badRequest((*C.fairloads_BadRequest)(unsafe.Pointer(&result.anon0)))
@@ -80,7 +88,7 @@ func newSearch(request Request) (*search, error) {
 		s.close()
 		return nil, err
 	}
-	s.handle = *(*C.fairloads_Search)(unsafe.Pointer(&result.anon0))
+	s.handle = (*C.fairloads_Search)(unsafe.Pointer(&result.anon0))
 	return s, nil
 }
 
@@ -94,15 +102,15 @@ func (s *search) badRequest(problem *C.fairloads_BadRequest) error {
 }
 
 func (s *search) close() {
-	C.fairloads_free_heap(s.heap)
-	C.free(unsafe.Pointer(s.heap))
+	C.fairloads_free_heap(&s.c.heap)
+	C.free(unsafe.Pointer(s.c))
 }
 
 // proposal returns a copy of the loads to check next, or false if the search has finished.
 func (s *search) proposal() ([]int64, bool, error) {
-	var result C.fairloads_IntListOrNone
+	result := &s.c.proposal
 	err := call(func() C.fairloads_TryStatus {
-		return C.fairloads_try_Search_proposal(s.heap, &s.handle, &result)
+		return C.fairloads_try_Search_proposal(&s.c.heap, s.handle, result)
 	})
 	if err != nil || !result.is_some {
 		return nil, false, err
@@ -111,20 +119,20 @@ func (s *search) proposal() ([]int64, bool, error) {
 
 	// There's one of these for each check, so it isn't left until the heap is freed.
 	return loads, true, call(func() C.fairloads_TryStatus {
-		return C.fairloads_try_drop_IntListOrNone(s.heap, &result)
+		return C.fairloads_try_drop_IntListOrNone(&s.c.heap, result)
 	})
 }
 
 func (s *search) answer(verdict Verdict) error {
 	return call(func() C.fairloads_TryStatus {
-		return C.fairloads_try_Search_answer(s.heap, &s.handle, verdicts[verdict])
+		return C.fairloads_try_Search_answer(&s.c.heap, s.handle, verdicts[verdict])
 	})
 }
 
 func (s *search) plan() (Plan, error) {
-	var result C.fairloads_PlanOrNone
+	result := &s.c.plan
 	err := call(func() C.fairloads_TryStatus {
-		return C.fairloads_try_Search_plan(s.heap, &s.handle, &result)
+		return C.fairloads_try_Search_plan(&s.c.heap, s.handle, result)
 	})
 	if err != nil {
 		return nil, err
