@@ -55,6 +55,9 @@ func TestAnErrorThatIsntATimeoutReachesTheCaller(t *testing.T) {
 		refused,
 		httpError(refused),
 		fmt.Errorf("solver: %w", &os.PathError{Op: "open", Path: "roads", Err: syscall.ENOENT}),
+
+		// Its Timeout is true, but it comes at once, when the machine can't start another process.
+		&os.PathError{Op: "fork/exec", Path: "solver", Err: syscall.EAGAIN},
 	} {
 		for _, verdict := range anyVerdict {
 			if err := breakAfterOneYes(t, verdict, reason); !errors.Is(err, reason) {
@@ -78,6 +81,9 @@ func TestATimeoutErrorNeitherConfirmsNorRefuses(t *testing.T) {
 		context.DeadlineExceeded,
 		httpError(&net.OpError{Op: "dial", Net: "tcp", Err: syscall.ETIMEDOUT}),
 		httpError(fmt.Errorf("retrying: %w", context.DeadlineExceeded)), // Its own Timeout is false.
+
+		// This is net/http's error when a connection's deadline passes partway through the headers.
+		httpError(fmt.Errorf("transport connection broken: %w", &net.OpError{Op: "read", Err: os.ErrDeadlineExceeded})),
 	} {
 		for _, verdict := range anyVerdict {
 			t.Run(fmt.Sprintf("%v/verdict %d", reason, verdict), func(t *testing.T) {
