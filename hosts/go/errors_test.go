@@ -94,3 +94,51 @@ func TestATimeoutErrorNeitherConfirmsNorRefuses(t *testing.T) {
 		}
 	}
 }
+
+// everyWrapping returns the cause as it is, and inside every nesting of up to this many wrappers.
+func everyWrapping(cause error, depth int) []error {
+	all := []error{cause}
+	if depth == 0 {
+		return all
+	}
+	cleanup := &os.PathError{Op: "remove", Path: "routes.tmp", Err: syscall.ENOENT}
+	for _, err := range everyWrapping(cause, depth-1) {
+		all = append(all,
+			fmt.Errorf("solver: %w", err),
+			httpError(err),
+			&net.OpError{Op: "read", Net: "tcp", Err: err},
+			&os.PathError{Op: "read", Path: "solver", Err: err},
+			os.NewSyscallError("read", err),
+			errors.Join(cleanup, err),
+			errors.Join(err, cleanup),
+		)
+	}
+	return all
+}
+
+func TestOnlyAnErrorsCauseDecidesWhetherItsATimeout(t *testing.T) {
+	timeouts := []error{
+		context.DeadlineExceeded, os.ErrDeadlineExceeded, syscall.ETIMEDOUT, &net.DNSError{IsTimeout: true},
+	}
+	others := []error{errors.New("no map"), context.Canceled, &net.DNSError{IsTemporary: true}}
+	for errno := syscall.Errno(1); errno < 134; errno++ {
+		if errno != syscall.ETIMEDOUT {
+			others = append(others, errno)
+		}
+	}
+
+	for _, cause := range timeouts {
+		for _, reason := range everyWrapping(cause, 3) {
+			slow := func(context.Context) (Verdict, error) { return 0, reason }
+			plan, err := Allocate(t.Context(), twoWards(), slowPast(8, slow))
+			expectPlan(t, plan, err, Plan{{"a", 2, TimedOut, 80}, {"b", 6, HeldBack, 40}})
+		}
+	}
+	for _, cause := range others {
+		for _, reason := range everyWrapping(cause, 3) {
+			if err := breakAfterOneYes(t, 0, reason); !errors.Is(err, reason) {
+				t.Errorf("got error %v, want %v", err, reason)
+			}
+		}
+	}
+}
