@@ -25,3 +25,5 @@
 - Of two neighborhoods that are equally badly served, the one that's listed first goes first.
 - All loads in one allocation are the same size.
 - A neighborhood is only stopped for a timeout when the same check has timed out twice.
+- An error from the planner is a timeout if any error inside it is one. EAGAIN isn't one, though Go
+  calls it so.

@@ -6,6 +6,8 @@ import (
 	"context"
 	"errors"
 	"fmt"
+	"slices"
+	"syscall"
 	"time"
 )
 
@@ -44,9 +46,9 @@ type Neighborhood struct {
 // Neighborhoods[i], and all may be zero. The slice is the planner's to keep or change.
 //
 // It's called on Allocate's goroutine, for one set at a time, and should return soon after its
-// context ends. A timeout error, such as context.DeadlineExceeded, counts as Unknown. So does
-// anything but Deliverable once the context has ended, since a search that was cut short has
-// disproved nothing. Any other error ends the allocation.
+// context ends. A timeout error, such as context.DeadlineExceeded, counts as Unknown, however it's
+// wrapped. So does anything but Deliverable once the context has ended, since a search that was cut
+// short has disproved nothing. Any other error ends the allocation.
 type Planner func(ctx context.Context, loads []int64) (Verdict, error)
 
 // A Verdict is a planner's answer. The zero value isn't one, so that it can't be given by mistake.
@@ -191,7 +193,21 @@ func ended(ctx context.Context) error {
 	return nil
 }
 
+// isTimeout reports whether err, or any error that it wraps, is a timeout. It has to look inside,
+// since a wrapper such as url.Error says that it isn't one when the cause is two layers down.
 func isTimeout(err error) bool {
 	var timeout interface{ Timeout() bool }
-	return errors.Is(err, context.DeadlineExceeded) || errors.As(err, &timeout) && timeout.Timeout()
+	// Go calls EAGAIN a timeout, but it's what a solver that couldn't even be started fails with.
+	saysSo := errors.As(err, &timeout) && timeout.Timeout() && !errors.Is(err, syscall.EAGAIN)
+	if saysSo || errors.Is(err, context.DeadlineExceeded) {
+		return true
+	}
+
+	switch wrapper := err.(type) {
+	case interface{ Unwrap() error }:
+		return isTimeout(wrapper.Unwrap())
+	case interface{ Unwrap() []error }:
+		return slices.ContainsFunc(wrapper.Unwrap(), isTimeout)
+	}
+	return false
 }
