@@ -59,6 +59,20 @@ test "a timeout isn't called a shortage, and nobody better served gets ahead" {
     == Plan { loads: [1, 1], stops: [:timed_out, :held_back], shortfall_liters: [20, 20] }
 }
 
+// The third check refuses the first ward's second load. The planner then gets busy, so the fourth
+// times out, and so would that load if it were asked about again.
+test "a refusal isn't forgotten when a smaller set times out" {
+  var count = 0
+  outcome = run([dry(100, 40), dry(300, 50)], loads => {
+    count += 1
+    if count == 4 or (count > 4 and loads[0] > 1) { :timed_out } else { yes_if(loads[0] <= 1) }
+  })
+
+  expect outcome.checks[2] == Check { loads: [2, 3], verdict: :undeliverable }
+  expect outcome.plan
+    == Plan { loads: [1, 5], stops: [:refused, :request_met], shortfall_liters: [30, 0] }
+}
+
 test "a load is given up when its check has timed out twice" {
   outcome = run([dry(100, 10)], loads => {
     if loads[0] > 0 { :timed_out } else { :deliverable }
