@@ -94,6 +94,13 @@ export fn Search.proposal(self) -> List<Loads>? {
     }
   }
 
+  // A refusal is never forgotten: no later proposal has all the loads of a set that was refused.
+  claim if result is some(loads) {
+    every check in @allocation.checks {
+      if check.verdict is :undeliverable { not is_within(check.loads, loads) }
+    }
+  }
+
   // The set with no loads is only proposed once there's no load left to try.
   claim if result is some(loads) and loads.sum() == 0 {
     @allocation.is_halted or @allocation.ceilings == loads
