@@ -199,6 +199,10 @@ pub fn Allocation.stop_at(edit self, check: Check) -> Bool {
   claim @request == old @request and @loads == old @loads and @checks == old @checks
   claim result == (is_within(@loads, check.loads) and @added_by(check.loads) == 1)
   claim if result { @ceilings.sum() < (old @ceilings).sum() }
+  claim if result {
+    is_within(@ceilings, old @ceilings) and not is_within(check.loads, @ceilings)
+  }
+
   claim if not result { @ceilings == old @ceilings and @is_halted == old @is_halted }
 
   index = @single_increase(check.loads) else return false

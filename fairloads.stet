@@ -11,7 +11,7 @@
 must only panic explicitly
 
 import ./allocation { Allocation, Check, OnTimeout, Plan, Verdict, covers_request, next_load_got }
-import ./order { has_room_for, is_fair, is_within, nobody_passed, raise }
+import ./order { fair_sets_nest, has_room_for, is_fair, is_within, nobody_passed, raise }
 import ./request { BadRequest, Loads, Neighborhood, Request, most_loads }
 
 pub type Search {
@@ -20,7 +20,9 @@ pub type Search {
   proposed: List<Loads>?,
   // The most loads that the next proposal may add.
   batch_size: i128,
-  // The smallest set that hasn't passed since a neighborhood was last stopped.
+  // The smallest set that's been refused since a neighborhood was last stopped.
+  refusal: Check? = none,
+  // The set that the search is closing in on: that refusal, or a smaller set that timed out.
   setback: Check? = none,
 }
   claim if @proposed is some(loads) {
@@ -38,6 +40,25 @@ pub type Search {
     @allocation.checks.has(check)
       and check.verdict is not :deliverable
       and is_fair(@allocation.request, @allocation.ceilings, check.loads)
+      and is_within(@allocation.loads, check.loads)
+      and if @proposed is some(loads) { loads.sum() <= check.loads.sum() }
+  }
+
+  // A refused set is out of reach, or has all the loads of `refusal`, which proposals stay below.
+  claim every check in @allocation.checks {
+    if check.verdict is :undeliverable and is_within(check.loads, @allocation.ceilings) {
+      @refusal is some(smallest) and is_within(smallest.loads, check.loads)
+    }
+  }
+
+  claim if @refusal is some(check) {
+    @allocation.checks.has(check)
+      and check.verdict is :undeliverable
+      and @allocation.may_become(check.loads)
+      and @setback is some(setback)
+      and is_within(setback.loads, check.loads)
+      and (setback == check or setback.loads.sum() < check.loads.sum())
+      and if @proposed is some(loads) { loads.sum() < check.loads.sum() }
   }
 
   claim @allocation.checks.size + @most_checks_left() <= most_checks(@allocation.request)
@@ -121,22 +142,36 @@ export fn Search.answer(edit self, verdict: Verdict) {
   claim never panics
 
   check = Check { loads: @proposed else panic("the require rules this out"), verdict }
+  proof fair_sets_nest(
+    @allocation.request,
+    @allocation.ceilings,
+    check.loads,
+    (@setback else check).loads,
+  )
   is_repeat = @setback == check
   is_hopeless = @allocation.is_settled() and (verdict is :undeliverable or is_repeat)
   if verdict is :deliverable {
     @batch_size = 2 * loads_added(@allocation.loads, check.loads)
-    if @setback?.loads == check.loads { @setback = none }
+    if @setback?.loads == check.loads { @setback = @refusal }
   } else {
     @setback = check
+    if verdict is :undeliverable { @refusal = check }
   }
 
   @allocation.record(check)
+
+  prove every earlier in @allocation.checks {
+    if earlier.verdict is :undeliverable and is_within(earlier.loads, @allocation.ceilings) {
+      @refusal is some(refusal) and is_within(refusal.loads, earlier.loads)
+    }
+  }
 
   // Once all but one load of the setback are confirmed, a refusal needn't be checked again. A
   // timeout is, or one slow moment early on would end the whole search when it got this far.
   if @setback is some(setback)
       and (setback.verdict is :undeliverable or is_repeat)
       and @allocation.stop_at(setback) {
+    @refusal = none
     @setback = none
     @batch_size = 1
   }

@@ -65,13 +65,22 @@ pub spec fn has_room_for(request: Request, index: Int, loads: Int) -> Bool {
   neighborhood.stored_liters + loads * request.load_liters <= neighborhood.capacity_liters
 }
 
+// Of two fair sets, the larger has every load of the smaller.
+pub proof fn fair_sets_nest(request: Request, ceilings: [Loads], a: [Loads], b: [Loads]) {
+  spec are_fair = is_fair(request, ceilings, a) and is_fair(request, ceilings, b)
+
+  claim if are_fair and a.sum() <= b.sum() { is_within(a, b) }
+
+  prove if are_fair { is_within(a, b) or is_within(b, a) }
+}
+
 // There's only one fair way to share out a given number of loads.
 proof fn one_fair_set(request: Request, ceilings: [Loads], a: [Loads], b: [Loads]) {
   spec are_fair = is_fair(request, ceilings, a) and is_fair(request, ceilings, b)
 
   claim if are_fair and a.sum() == b.sum() { a == b }
 
-  prove if are_fair { is_within(a, b) or is_within(b, a) }
+  fair_sets_nest(request, ceilings, a, b)
 }
 
 // Water per resident. It's kept as a fraction, since rounding could put two in the wrong order.
