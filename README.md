@@ -100,6 +100,7 @@ is stopped early.
 - Each shortfall is the request plus the earlier shortfall, less what's delivered, and at least 0.
 - Each proposal keeps every confirmed load and adds at least one. The only exception is the set with
   no loads, which is proposed when nothing is confirmed and there's no load left to try.
+- A refusal is never forgotten: no later proposal has all the loads of a set that was refused.
 - The search ends. At the very worst it takes four checks for each load that's wanted and would fit,
   and two more.
 - Figures are accepted exactly when a load is at least one liter, and each neighborhood has a
@@ -121,9 +122,10 @@ is stopped early.
 - Which reason is given for a rejected figure.
 - The Go package:
   - Figures of every size reach the library and come back exactly, judged by a second plain model.
-  - A refusal that comes after its check's deadline is a timeout, and so is a timeout error. Other
-    errors that come in time reach the caller, with the plan so far.
+  - A refusal that comes after its check's deadline is a timeout, and so is a timeout error, however
+    it's wrapped. Other errors that come in time reach the caller, with the plan so far.
   - If the caller's context ends during a check, the planner is told, and only a yes still counts.
   - Any number of goroutines may call `Allocate` at once.
+  - However a call ends, it leaves no bad pointer for Go's garbage collector.
   - Each call frees its memory however it ends, and memory doesn't grow with the checks. These tests
     need glibc 2.33 or later, and are skipped elsewhere.
