@@ -72,7 +72,11 @@ Velachery: 2 loads, refused by the planner, 7000 L short
   a limit of its own. The library's own time grows with loads × neighborhoods, and was 8 ms there.
 - **Timeouts.** A batch that times out is split. If the check of a single load times out twice, no
   more loads are added, since that neighborhood may still be next. Set `PassOverTimeouts` to go on
-  with the others. Do that if your planner can seldom prove that a set is undeliverable.
+  with the others. Do that if your planner can seldom prove that a set is undeliverable. Set a
+  `CheckTimeout` even if your context has a deadline, or the first check, which is the largest, can
+  use up all the time.
+- **No plan.** If the planner confirms nothing, you get an error and no shortfalls. Add each request
+  to its neighborhood's `ShortfallLiters` yourself, or that day's water is forgotten.
 
 | `Stop` | Why it didn't get another load |
 |-|-|
@@ -110,7 +114,8 @@ is stopped early.
 
 ### Where the proofs stop
 - It's **assumed** that a set that was refused doesn't become deliverable when loads are added to it.
-  A refused neighborhood isn't asked about again.
+  A refused neighborhood isn't asked about again. So if your planner refuses a set for being too
+  small, or for leaving a tanker half empty, you can be told of a shortage that isn't there.
 - They're about the figures and verdicts that reach the Stet library, and the plan that leaves it.
   **None of the Go code is proved,** and it's Go that decides which answers count as timeouts.
 - They don't cover time or memory. `Allocate` waits for a planner that ignores its context.
