@@ -20,6 +20,19 @@ func twoWards() Request {
 	return Request{LoadLiters: 10, Neighborhoods: []Neighborhood{dry("a", 100, 100), dry("b", 300, 100)}}
 }
 
+// Each is its name, residents, capacity, stored, requested and earlier shortfall.
+var (
+	vyasarpadi = Neighborhood{"Vyasarpadi", 1800, 30000, 0, 45000, 18000}
+	velachery  = Neighborhood{"Velachery", 1000, 80000, 6000, 25000, 0}
+)
+
+// tankersFor asks for loads of 9,000 liters.
+func tankersFor(neighborhoods ...Neighborhood) Request {
+	return Request{LoadLiters: 9000, Neighborhoods: neighborhoods}
+}
+
+func thePair() Request { return tankersFor(vyasarpadi, velachery) }
+
 func total(loads []int64) (sum int64) {
 	for _, n := range loads {
 		sum += n
@@ -77,6 +90,9 @@ func TestBadFiguresAreNamed(t *testing.T) {
 		plan, err := Allocate(t.Context(), request, nil)
 		if plan != nil || !errors.Is(err, ErrBadRequest) || !strings.Contains(err.Error(), message) {
 			t.Errorf("got %v and error %v, want an error with %s", plan, err, message)
+		}
+		if shortfalls := Shortfalls(err); shortfalls != nil {
+			t.Errorf("%v has the shortfalls %v", err, shortfalls)
 		}
 	}
 }

@@ -1,0 +1,74 @@
+package fairloads_test
+
+import (
+	"context"
+	"errors"
+	"slices"
+	"testing"
+
+	. "fairloads"
+)
+
+var errDown = errors.New("connection refused")
+
+func down(context.Context, []int64) (Verdict, error) { return 0, errDown }
+
+// failsAfterOneYes refuses sets of more than two loads. Once it has confirmed one, it fails.
+func failsAfterOneYes(reason error) Planner {
+	isConfirmed := false
+	return func(ctx context.Context, loads []int64) (Verdict, error) {
+		if isConfirmed {
+			return 0, reason
+		}
+		isConfirmed = total(loads) <= 2
+		return fleet(2)(ctx, loads)
+	}
+}
+
+// expectThePairsShortfalls expects no plan, for this cause, and all their water carried forward.
+func expectThePairsShortfalls(t *testing.T, plan Plan, err, cause error) {
+	t.Helper()
+	if plan != nil || !errors.Is(err, ErrNothingConfirmed) || !errors.Is(err, cause) {
+		t.Errorf("got %v and error %v, want no plan and %v", plan, err, cause)
+	}
+	want := []Shortfall{{"Vyasarpadi", 63000}, {"Velachery", 25000}}
+	if got := Shortfalls(err); !slices.Equal(got, want) {
+		t.Errorf("got the shortfalls %v, want %v", got, want)
+	}
+}
+
+func TestADayWithThePlannerDownIsCarriedForward(t *testing.T) {
+	plan, err := Allocate(t.Context(), thePair(), down)
+	expectThePairsShortfalls(t, plan, err, errDown)
+	want := "fairloads: the planner failed: connection refused\nfairloads: the planner confirmed no set of loads"
+	if err.Error() != want {
+		t.Errorf("got the message %q", err)
+	}
+}
+
+func TestADayOfRefusalsIsCarriedForward(t *testing.T) {
+	plan, err := Allocate(t.Context(), thePair(), fleet(-1))
+	expectThePairsShortfalls(t, plan, err, ErrNothingConfirmed)
+}
+
+func TestADayOfTimeoutsIsCarriedForward(t *testing.T) {
+	plan, err := Allocate(t.Context(), thePair(), func(context.Context, []int64) (Verdict, error) {
+		return Unknown, nil
+	})
+	expectThePairsShortfalls(t, plan, err, ErrNothingConfirmed)
+}
+
+func TestACanceledDayIsCarriedForward(t *testing.T) {
+	ctx, cancel := context.WithCancel(t.Context())
+	cancel()
+	plan, err := Allocate(ctx, thePair(), fleet(99))
+	expectThePairsShortfalls(t, plan, err, context.Canceled)
+}
+
+func TestAnErrorThatComesWithAPlanHasNoShortfalls(t *testing.T) {
+	plan, err := Allocate(t.Context(), thePair(), failsAfterOneYes(errDown))
+	want := Plan{{"Vyasarpadi", 2, Interrupted, 45000}, {"Velachery", 0, Interrupted, 25000}}
+	if !slices.Equal(plan, want) || !errors.Is(err, errDown) || Shortfalls(err) != nil {
+		t.Errorf("got %v and error %v, with the shortfalls %v", plan, err, Shortfalls(err))
+	}
+}
