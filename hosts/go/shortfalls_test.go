@@ -3,6 +3,8 @@ package fairloads_test
 import (
 	"context"
 	"errors"
+	"fmt"
+	"math/rand/v2"
 	"slices"
 	"testing"
 
@@ -70,5 +72,46 @@ func TestAnErrorThatComesWithAPlanHasNoShortfalls(t *testing.T) {
 	want := Plan{{"Vyasarpadi", 2, Interrupted, 45000}, {"Velachery", 0, Interrupted, 25000}}
 	if !slices.Equal(plan, want) || !errors.Is(err, errDown) || Shortfalls(err) != nil {
 		t.Errorf("got %v and error %v, with the shortfalls %v", plan, err, Shortfalls(err))
+	}
+}
+
+func TestWaterIsDeliveredOrCarriedForwardOnceHoweverTheDayEnds(t *testing.T) {
+	// A planner that calls Allocate itself can fail with the shortfalls of some other request.
+	_, anothersError := Allocate(t.Context(), thePair(), down)
+	errs := []error{nil, nil, nil, nil, nil, nil, context.DeadlineExceeded, errDown, anothersError}
+	verdicts := []Verdict{Deliverable, Undeliverable, Undeliverable, Unknown, Unknown, 0}
+
+	random := rand.New(rand.NewPCG(1, 2))
+	for range 10_000 {
+		request := closeTown(random, 1+random.IntN(60))
+		request.PassOverTimeouts = random.IntN(2) == 0
+		ctx, cancel := context.WithCancel(t.Context())
+		mayCancel := func() {
+			if random.IntN(20) == 0 {
+				cancel()
+			}
+		}
+		mayCancel()
+		plan, err := Allocate(ctx, request, func(context.Context, []int64) (Verdict, error) {
+			mayCancel()
+			return verdicts[random.IntN(len(verdicts))], errs[random.IntN(len(errs))]
+		})
+		cancel()
+
+		carried := Shortfalls(fmt.Errorf("the caller's own wrapper: %w", err))
+		for _, share := range plan {
+			carried = append(carried, Shortfall{share.Name, share.ShortfallLiters})
+		}
+		var want []Shortfall
+		for i, n := range request.Neighborhoods {
+			owed := n.RequestedLiters + n.ShortfallLiters
+			if plan != nil {
+				owed = max(owed-plan[i].Loads*request.LoadLiters, 0)
+			}
+			want = append(want, Shortfall{n.Name, owed})
+		}
+		if !slices.Equal(carried, want) {
+			t.Fatalf("%+v: the plan %v and error %v carry %v, want %v", request, plan, err, carried, want)
+		}
 	}
 }
