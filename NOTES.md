@@ -19,10 +19,7 @@
    does not asking again for a neighborhood that was refused. In one trial, a planner that only took
    even numbers of loads was given 6 when it could deliver 8, and a shortage was reported. One that
    took from 4 to 12 loads got no plan. The alternative is many more checks.
-4. **Should there be shortfalls when there's no plan?** If the planner is down, or refuses even the
-   set with no loads, we return only an error, so rule 5 is left to the caller. The alternative is
-   to return the shortfalls too, in a form that can't be mistaken for a confirmed plan.
-5. **What about a neighborhood whose tanks are smaller than one load?** It never gets water, even
+4. **What about a neighborhood whose tanks are smaller than one load?** It never gets water, even
    when they're empty, and its stop is `StorageFull`. The alternatives are a stop or an error of its
    own, so that a dispatcher notices, or part loads, which the spec rules out.
 
@@ -32,7 +29,8 @@
 3. Each extra load goes to the worst-served neighborhood that can still take one.
 4. I'm told of a shortage only when my planner really refused that load, and never because a check
    timed out.
-5. Water that a neighborhood asked for is either delivered or carried forward, in every plan.
+5. Water that a neighborhood asked for is either delivered or carried forward, for every valid
+   request, plan or no plan.
 6. The search ends, whatever my planner answers.
 
 ## Other rules

@@ -47,6 +47,9 @@ func main() {
 		},
 	}, planner)
 	if plan == nil {
+		for _, owed := range fairloads.Shortfalls(err) {
+			fmt.Printf("%s: no plan, %d L short\n", owed.Name, owed.ShortfallLiters)
+		}
 		log.Fatal(err)
 	}
 	if err != nil {
@@ -75,8 +78,10 @@ Velachery: 2 loads, refused by the planner, 7000 L short
   with the others. Do that if your planner can seldom prove that a set is undeliverable. Set a
   `CheckTimeout` even if your context has a deadline, or the first check, which is the largest, can
   use up all the time.
-- **No plan.** If the planner confirms nothing, you get an error and no shortfalls. Add each request
-  to its neighborhood's `ShortfallLiters` yourself, or that day's water is forgotten.
+- **No plan.** If the planner confirms nothing, for whatever reason, the plan is nil and the error is
+  `ErrNothingConfirmed`. `Shortfalls(err)` then has each neighborhood's name and its next
+  `ShortfallLiters`, in the request's order. That's its request plus its earlier shortfall, so don't
+  add either again. It's nil for a bad request, and for an error that comes with a plan.
 
 | `Stop` | Why it didn't get another load |
 |-|-|
@@ -102,6 +107,7 @@ is stopped early.
 - `RequestMet` and `StorageFull` are true too. Nobody is `HeldBack` unless another is `TimedOut`, and
   a finished search leaves nobody `Interrupted`.
 - Each shortfall is the request plus the earlier shortfall, less what's delivered, and at least 0.
+  With no plan, it's all of both.
 - Each proposal keeps every confirmed load and adds at least one. The only exception is the set with
   no loads, which is proposed when nothing is confirmed and there's no load left to try.
 - A refusal is never forgotten: no later proposal has all the loads of a set that was refused.
@@ -130,6 +136,7 @@ is stopped early.
   - A refusal that comes after its check's deadline is a timeout, and so is a timeout error, however
     it's wrapped. Other errors that come in time reach the caller, with the plan so far.
   - If the caller's context ends during a check, the planner is told, and only a yes still counts.
+  - However a search ends, what's still owed is in the plan or in the error, and never in both.
   - Any number of goroutines may call `Allocate` at once.
   - However a call ends, it leaves no bad pointer for Go's garbage collector.
   - Each call frees its memory however it ends, and memory doesn't grow with the checks. These tests

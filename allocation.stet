@@ -228,9 +228,11 @@ fn Allocation.stop(self, index: Size) -> Stop {
 pub fn Allocation.plan(self) -> Plan? {
   if not @is_confirmed { return none }
   stops = List.filled_by(@loads.size, index => @stop(index))
-  shortfall_liters = List.filled_by(@loads.size, index => {
+  Plan { loads: @loads, stops, shortfall_liters: @shortfalls() }
+}
+
+pub fn Allocation.shortfalls(self) -> List<Int> {
+  List.filled_by(@loads.size, index => {
     shortfall_after(@request.neighborhoods[index], @request.load_liters, @loads[index])
   })
-
-  Plan { loads: @loads, stops, shortfall_liters }
 }

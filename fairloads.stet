@@ -297,3 +297,21 @@ export fn Search.plan(self) -> Plan? {
 
   @allocation.plan()
 }
+
+// The liters that each neighborhood has to carry forward, whether or not there's a plan.
+export fn Search.shortfalls(self) -> List<Int> {
+  spec neighborhoods = @allocation.request.neighborhoods
+
+  claim terminates
+  claim never panics
+  claim if @plan() is some(plan) { result == plan.shortfall_liters }
+
+  // A day with no plan delivers nothing, and forgets nothing.
+  claim if @plan() is none {
+    result.size == neighborhoods.size and every index, each in neighborhoods {
+      result[index] == each.requested_liters + each.shortfall_liters
+    }
+  }
+
+  @allocation.shortfalls()
+}

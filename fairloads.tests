@@ -95,6 +95,14 @@ test "there's no plan if the planner confirms nothing" {
   expect outcome.checks.last() == Check { loads: [0], verdict }
 }
 
+test "all that's owed is carried forward until some of it is confirmed" {
+  town = [Neighborhood { ..dry(100, 30), shortfall_liters: 5, capacity_liters: 20 }, dry(100, 0)]
+  var search = Search(load_liters, town, :halt)
+  expect search.shortfalls() == [35, 0]
+  search.answer(:deliverable)
+  expect search.shortfalls() == [15, 0]
+}
+
 test "the check of a plan with no loads gets a second try too" {
   var verdicts: List<Verdict> = [:deliverable, :timed_out]
   expect run([dry(100, 0)], _ => verdicts.pop() else panic("asked too often")).plan?.loads == [0]

@@ -38,7 +38,7 @@ type Neighborhood struct {
 	StoredLiters int64
 	// RequestedLiters is what it newly asks for. Don't add its shortfall, which is counted anyway.
 	RequestedLiters int64
-	// ShortfallLiters is the one in its Share of the last plan.
+	// ShortfallLiters is the one in its Share of the last plan, or its Shortfall if there was none.
 	ShortfallLiters int64
 }
 
@@ -108,7 +108,7 @@ var (
 	// ErrBadRequest is wrapped by an error that says which figure is wrong.
 	ErrBadRequest = errors.New("fairloads: bad request")
 	// ErrNothingConfirmed means that the planner never answered Deliverable. Its checks may have
-	// timed out, so this doesn't show a shortage.
+	// timed out, so this doesn't show a shortage. Shortfalls returns what to carry forward.
 	ErrNothingConfirmed = errors.New("fairloads: the planner confirmed no set of loads")
 )
 
@@ -116,7 +116,8 @@ var (
 //
 // Any plan that it returns is the last set of loads that the planner called Deliverable. If ctx
 // ends or the planner fails, it returns that error along with the plan so far, which is nil if
-// there's none.
+// there's none. If a valid request ends with no plan, pass the error to Shortfalls for what to carry
+// forward.
 //
 // Any number of goroutines may call it at once.
 func Allocate(ctx context.Context, request Request, planner Planner) (Plan, error) {
@@ -130,8 +131,11 @@ func Allocate(ctx context.Context, request Request, planner Planner) (Plan, erro
 	defer s.close()
 
 	interruption := run(ctx, s, planner, request.CheckTimeout)
-	plan, err := s.plan()
-	return plan, errors.Join(interruption, err)
+	plan, shortfalls, err := s.outcome()
+	if err := errors.Join(interruption, err); err != nil {
+		return plan, &searchError{err, shortfalls}
+	}
+	return plan, nil
 }
 
 // run puts each of the search's proposals to the planner.

@@ -9,11 +9,13 @@ package fairloads
 //   fairloads_SearchOrBadRequest search;
 //   fairloads_IntListOrNone proposal;
 //   fairloads_PlanOrNone plan;
+//   fairloads_IntList shortfalls;
 // } workspace;
 import "C"
 
 import (
 	_ "embed"
+	"errors"
 	"fmt"
 	"runtime"
 	"slices"
@@ -129,16 +131,18 @@ func (s *search) answer(verdict Verdict) error {
 	})
 }
 
-func (s *search) plan() (Plan, error) {
+// outcome returns the plan so far, or if there's none, the shortfalls and ErrNothingConfirmed.
+func (s *search) outcome() (Plan, []Shortfall, error) {
 	result := &s.c.plan
 	err := call(func() C.fairloads_TryStatus {
 		return C.fairloads_try_Search_plan(&s.c.heap, s.handle, result)
 	})
 	if err != nil {
-		return nil, err
+		return nil, nil, err
 	}
 	if !result.is_some {
-		return nil, ErrNothingConfirmed
+		shortfalls, err := s.shortfalls()
+		return nil, shortfalls, errors.Join(ErrNothingConfirmed, err)
 	}
 
 	loads, shortfalls := view(result.value.loads), view(result.value.shortfall_liters)
@@ -151,7 +155,23 @@ func (s *search) plan() (Plan, error) {
 			ShortfallLiters: shortfalls[i],
 		}
 	}
-	return plan, nil
+	return plan, nil, nil
+}
+
+func (s *search) shortfalls() ([]Shortfall, error) {
+	result := &s.c.shortfalls
+	err := call(func() C.fairloads_TryStatus {
+		return C.fairloads_try_Search_shortfalls(&s.c.heap, s.handle, result)
+	})
+	if err != nil {
+		return nil, err
+	}
+
+	shortfalls := make([]Shortfall, result.size)
+	for i, liters := range view(*result) {
+		shortfalls[i] = Shortfall{Name: s.neighborhoods[i].Name, ShortfallLiters: liters}
+	}
+	return shortfalls, nil
 }
 
 // view reads a list where it lies, in the library's heap.
