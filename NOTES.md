@@ -39,4 +39,5 @@
 - A neighborhood is only stopped for a timeout when the same check has timed out twice.
 - An error from the planner is a timeout if any error inside it is one. EAGAIN isn't one, though Go
   calls it so.
-- Names aren't compared, so a neighborhood that's listed twice counts as two, with two sets of tanks.
+- Of several repeated names, the error gives the one that's met again first: in A, B, B, A, that's B.
+  A bad figure anywhere in the request is reported ahead of any repeat.

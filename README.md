@@ -69,6 +69,10 @@ Velachery: 2 loads, refused by the planner, 7000 L short
 - **Order.** The next load goes to whoever has the least (stored + allocated − shortfall) / residents.
 - **Limits.** A neighborhood gets at most its request plus its shortfall, rounded up to whole loads,
   and only loads that fit in its tanks now. What it doesn't get is its next `ShortfallLiters`.
+- **Names.** A request in which two neighborhoods have exactly the same name is refused with
+  `ErrBadRequest`, so give two places with one name different labels. Other spellings, such as
+  "Saidapet" and "saidapet", aren't detected, and empty names aren't compared. A neighborhood that's
+  listed twice in either way counts as two, and can be sent more than it can store.
 - **Checks.** If everything can be delivered, that takes one check. Otherwise loads are tried in
   batches, and each refused neighborhood costs at least one check. Sharing 10,000 loads among 200
   wards took 165 checks when only the fleet's size was the limit, and about 1,750 when each ward had
@@ -113,9 +117,10 @@ is stopped early.
 - A refusal is never forgotten: no later proposal has all the loads of a set that was refused.
 - The search ends. At the very worst it takes four checks for each load that's wanted and would fit,
   and two more.
-- Figures are accepted exactly when a load is at least one liter, and each neighborhood has a
-  resident, no negative liters, no more stored than its capacity, and a request and a shortfall
-  whose sum fits in an int64.
+- A request is accepted exactly when a load is at least one liter, no name but the empty one is
+  repeated, and each neighborhood has a resident, no negative liters, no more stored than its
+  capacity, and a request and a shortfall whose sum fits in an int64.
+- A repeated name is only reported if all the figures are good, and it's the first repeat in the list.
 - No arithmetic overflows, and no call panics or runs forever.
 
 ### Where the proofs stop
@@ -133,6 +138,7 @@ is stopped early.
 - Which reason is given for a rejected figure.
 - The Go package:
   - Figures of every size reach the library and come back exactly, judged by a second plain model.
+  - Names reach the library byte for byte, even if they aren't UTF-8.
   - A refusal that comes after its check's deadline is a timeout, and so is a timeout error, however
     it's wrapped. Other errors that come in time reach the caller, with the plan so far.
   - If the caller's context ends during a check, the planner is told, and only a yes still counts.

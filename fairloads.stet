@@ -12,7 +12,9 @@ must only panic explicitly
 
 import ./allocation { Allocation, Check, OnTimeout, Plan, Verdict, covers_request, next_load_got }
 import ./order { fair_sets_nest, has_room_for, is_fair, is_within, nobody_passed, raise }
-import ./request { BadRequest, Loads, Neighborhood, Request, most_loads }
+import ./request {
+  BadRequest, Loads, Neighborhood, Request, is_first_repeat, most_loads, names_differ,
+}
 
 pub type Search {
   allocation: Allocation,
@@ -84,10 +86,16 @@ export fn Search.new(
   neighborhoods: [Neighborhood],
   on_timeout: OnTimeout,
 ) -> Search fails BadRequest {
+  spec are_figures_good = load_liters >= 1 and neighborhoods.all(each => each.flaw() is none)
+
   claim terminates
   claim never panics
-  claim succeeds == (load_liters >= 1 and neighborhoods.all(each => each.flaw() is none))
+  claim succeeds == (are_figures_good and names_differ(neighborhoods, neighborhoods.size))
   claim if fails :neighborhood(bad) { neighborhoods.get(bad.index)?.flaw() == bad.flaw }
+  claim if fails :repeated_name(repeat) {
+    are_figures_good and is_first_repeat(neighborhoods, repeat)
+  }
+
   claim if succeeds {
     result.allocation.request.load_liters == load_liters
       and result.allocation.request.neighborhoods == neighborhoods

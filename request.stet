@@ -2,8 +2,10 @@
 
 must only panic explicitly
 
-// One neighborhood's figures, as the caller gave them.
+// One neighborhood's name and figures, as the caller gave them.
 pub data Neighborhood {
+  // It's bytes, since a Go string needn't be UTF-8.
+  name: List<u8> = [],
   residents: Int,
   // What its tanks hold when they're full.
   capacity_liters: Int,
@@ -19,7 +21,11 @@ pub data Neighborhood {
 pub type Flaw = no_residents | negative_liters | stored_over_capacity | owed_overflows
 
 pub data BadNeighborhood { index: Int, flaw: Flaw }
-pub type BadRequest = load_size | neighborhood(BadNeighborhood)
+
+// The positions of two neighborhoods with the same name.
+pub data Repeat { first: Int, second: Int }
+
+pub type BadRequest = load_size | neighborhood(BadNeighborhood) | repeated_name(Repeat)
 
 pub type LoadSize = Int where it >= 1
 pub type Loads = Int where it >= 0
@@ -44,8 +50,49 @@ pub fn Neighborhood.flaw(self) -> Flaw? {
   none
 }
 
+// Whether no two of the first `count` neighborhoods have the same name, unless it's empty.
+pub spec fn names_differ(neighborhoods: [Neighborhood], count: Int) -> Bool {
+  require count <= neighborhoods.size
+
+  every later in 0..count {
+    name = neighborhoods[later].name
+    name.is_empty() or every earlier in 0..later { neighborhoods[earlier].name != name }
+  }
+}
+
+// Whether this is the first repeat that's met in reading down the list.
+pub spec fn is_first_repeat(neighborhoods: [Neighborhood], repeat: Repeat) -> Bool {
+  0 <= repeat.first < repeat.second < neighborhoods.size
+    and neighborhoods[repeat.first].name == neighborhoods[repeat.second].name
+    and not neighborhoods[repeat.second].name.is_empty()
+    and names_differ(neighborhoods, repeat.second)
+}
+
+fn first_repeat(neighborhoods: [Neighborhood]) -> Repeat? {
+  claim (result is none) == names_differ(neighborhoods, neighborhoods.size)
+  claim if result is some(repeat) { is_first_repeat(neighborhoods, repeat) }
+
+  var positions = Map<List<u8>, Int>()
+  for index, neighborhood in neighborhoods {
+    invariant names_differ(neighborhoods, index)
+    invariant every name, at in positions { 0 <= at < index and neighborhoods[at].name == name }
+    invariant every done in 0..index {
+      neighborhoods[done].name.is_empty() or positions.has(neighborhoods[done].name)
+    }
+
+    if neighborhood.name.is_empty() { continue }
+    if positions.get(neighborhood.name) is some(first) { return Repeat { first, second: index } }
+    positions[neighborhood.name] = index
+  }
+
+  none
+}
+
 pub fn Request.new(load_liters: Int, neighborhoods: [Neighborhood]) -> Request fails BadRequest {
-  claim succeeds == (load_liters >= 1 and neighborhoods.all(each => each.flaw() is none))
+  claim succeeds
+    == (load_liters >= 1
+      and neighborhoods.all(each => each.flaw() is none)
+      and names_differ(neighborhoods, neighborhoods.size))
   claim if succeeds {
     result.load_liters == load_liters and result.neighborhoods == neighborhoods
   }
@@ -57,6 +104,8 @@ pub fn Request.new(load_liters: Int, neighborhoods: [Neighborhood]) -> Request f
     checked.push(neighborhood)
   }
 
+  // A neighborhood that's listed twice would have its tanks filled twice.
+  if first_repeat(neighborhoods) is some(repeat) { fail :repeated_name(repeat) }
   Request { load_liters, neighborhoods: checked }
 }
 

@@ -52,3 +52,15 @@ test "bad figures are refused, with where and why" {
 }
 
 expect Request(0, [ward]) fails :load_size
+
+fn wards_named(names: [Str]) -> List<Neighborhood> {
+  names.map(name => Neighborhood { ..ward, name: name.bytes })
+}
+
+test "the first name to be met again is refused, with its first two positions" {
+  expect Request(9_000, wards_named(["", "a", "", "b", "b", "a", "b"])) fails :repeated_name(
+    Repeat { first: 3, second: 4 }
+  )
+}
+
+expect Request(9_000, wards_named(["a", "A", "", ""])).neighborhoods.size == 4

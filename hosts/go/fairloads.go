@@ -29,7 +29,7 @@ type Request struct {
 // A Neighborhood is served as well as its stored and delivered water, less its shortfall, divided
 // by its residents.
 type Neighborhood struct {
-	// Name is only a label, for the plan and for errors.
+	// Name labels it in the plan and in errors. No two may be exactly the same, unless they're empty.
 	Name      string
 	Residents int64
 	// CapacityLiters is what its tanks hold when they're full.
@@ -105,7 +105,7 @@ const (
 )
 
 var (
-	// ErrBadRequest is wrapped by an error that says which figure is wrong.
+	// ErrBadRequest is wrapped by an error that says which figure is wrong, or which name is repeated.
 	ErrBadRequest = errors.New("fairloads: bad request")
 	// ErrNothingConfirmed means that the planner never answered Deliverable. Its checks may have
 	// timed out, so this doesn't show a shortage. Shortfalls returns what to carry forward.

@@ -37,6 +37,7 @@ func everyOutcome(t *testing.T, inCheck func()) map[string]func() {
 		"with an empty plan": func() { allocate(t.Context(), Request{LoadLiters: 10}, fleet(8)) },
 		"with no plan":       func() { allocate(t.Context(), twoWards(), fleet(-1)) },
 		"with bad figures":   func() { allocate(t.Context(), bad, fleet(8)) },
+		"with a name twice":  func() { allocate(t.Context(), saidapets("a", "a"), fleet(8)) },
 		"canceled":           func() { allocate(canceled, twoWards(), fleet(8)) },
 		"when a check fails": func() { allocate(t.Context(), twoWards(), fails) },
 		"when a check panics": func() {

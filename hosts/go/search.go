@@ -59,9 +59,14 @@ type search struct {
 }
 
 func newSearch(request Request) (*search, error) {
+	var names runtime.Pinner // The library copies them, so they're only pinned for this call.
+	defer names.Unpin()
 	figures := make([]C.fairloads_Neighborhood, len(request.Neighborhoods))
 	for i, n := range request.Neighborhoods {
+		name := unsafe.StringData(n.Name)
+		names.Pin(name)
 		figures[i] = C.fairloads_Neighborhood{
+			name:             C.fairloads_U8List{data: (*C.uint8_t)(name), size: C.size_t(len(n.Name))},
 			residents:        C.int64_t(n.Residents),
 			capacity_liters:  C.int64_t(n.CapacityLiters),
 			stored_liters:    C.int64_t(n.StoredLiters),
@@ -95,8 +100,13 @@ func newSearch(request Request) (*search, error) {
 }
 
 func (s *search) badRequest(problem *C.fairloads_BadRequest) error {
-	if problem.kind == C.fairloads_BadRequest_load_size {
+	switch problem.kind {
+	case C.fairloads_BadRequest_load_size:
 		return fmt.Errorf("%w: a load has to be at least one liter", ErrBadRequest)
+	case C.fairloads_BadRequest_repeated_name:
+		at := (*C.fairloads_Repeat)(unsafe.Pointer(&problem.anon0))
+		name := s.neighborhoods[at.first].Name
+		return fmt.Errorf("%w: neighborhoods %d and %d are both named %q", ErrBadRequest, at.first, at.second, name)
 	}
 	bad := (*C.fairloads_BadNeighborhood)(unsafe.Pointer(&problem.anon0))
 	name := s.neighborhoods[bad.index].Name
