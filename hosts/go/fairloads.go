@@ -93,6 +93,9 @@ const (
 	RequestMet Stop = "request met"
 	// StorageFull means that another load wouldn't fit in its tanks.
 	StorageFull Stop = "storage full"
+	// TanksTooSmall means that it's owed water, but its capacity is less than one load, whatever it
+	// has stored. It will never get a load of this size.
+	TanksTooSmall Stop = "tanks smaller than one load"
 	// Refused means that the planner said that its next load is undeliverable. No other Stop shows
 	// a shortage.
 	Refused Stop = "refused by the planner"

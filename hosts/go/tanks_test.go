@@ -1,0 +1,29 @@
+package fairloads_test
+
+import (
+	"testing"
+
+	. "fairloads"
+)
+
+func TestAnEmptyTankThatsSmallerThanALoadIsntCalledFull(t *testing.T) {
+	plan, err := Allocate(t.Context(), tankersFor(Neighborhood{"A", 200, 5000, 0, 5000, 0}), fleet(99))
+	expectPlan(t, plan, err, Plan{{"A", 0, "tanks smaller than one load", 5000}})
+}
+
+func TestTanksAreTooSmallJustWhenWaterIsOwedAndNoLoadCouldEverFit(t *testing.T) {
+	plan, err := Allocate(t.Context(), tankersFor(
+		Neighborhood{"B", 200, 9000, 0, 5000, 0},
+		Neighborhood{"C", 200, 9000, 1, 5000, 0},
+		Neighborhood{"D", 200, 8999, 8999, 0, 5000},
+		Neighborhood{"E", 200, 5000, 0, 0, 0},
+		Neighborhood{"no tanks", 200, 0, 0, 1, 0},
+	), fleet(99))
+	expectPlan(t, plan, err, Plan{
+		{"B", 1, RequestMet, 0},
+		{"C", 0, StorageFull, 5000},
+		{"D", 0, TanksTooSmall, 5000},
+		{"E", 0, RequestMet, 0},
+		{"no tanks", 0, TanksTooSmall, 1},
+	})
+}
