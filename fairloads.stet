@@ -289,6 +289,18 @@ export fn Search.plan(self) -> Plan? {
     }
   }
 
+  // Tanks are only called full if there's water in them once the plan's loads have arrived, and
+  // using it up would make room for a load.
+  claim if result is some(plan) {
+    every index, stop in plan.stops {
+      neighborhood = request.neighborhoods[index]
+      if stop is :storage_full {
+        neighborhood.stored_liters + plan.loads[index] * request.load_liters > 0
+          and neighborhood.capacity_liters >= request.load_liters
+      }
+    }
+  }
+
   // However many checks time out, they show no shortage.
   claim if result is some(plan) and plan.stops.has(:refused) {
     checks.any(check => check.verdict is :undeliverable)
