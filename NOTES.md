@@ -19,9 +19,6 @@
    does not asking again for a neighborhood that was refused. In one trial, a planner that only took
    even numbers of loads was given 6 when it could deliver 8, and a shortage was reported. One that
    took from 4 to 12 loads got no plan. The alternative is many more checks.
-4. **What about a neighborhood whose tanks are smaller than one load?** It never gets water, even
-   when they're empty, and its stop is `StorageFull`. The alternatives are a stop or an error of its
-   own, so that a dispatcher notices, or part loads, which the spec rules out.
 
 ## Rules that must always hold
 1. The loads that I dispatch are exactly a set that my planner confirmed.
@@ -32,6 +29,7 @@
 5. Water that a neighborhood asked for is either delivered or carried forward, for every valid
    request, plan or no plan.
 6. The search ends, whatever my planner answers.
+7. I'm never told that an empty tank is full.
 
 ## Other rules
 - Of two neighborhoods that are equally badly served, the one that's listed first goes first.

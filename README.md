@@ -90,7 +90,8 @@ Velachery: 2 loads, refused by the planner, 7000 L short
 | `Stop` | Why it didn't get another load |
 |-|-|
 | `RequestMet` | Its request and shortfall are covered. |
-| `StorageFull` | Another load wouldn't fit. |
+| `StorageFull` | Another load wouldn't fit on top of its stored water and its loads. |
+| `TanksTooSmall` | It's owed water, but its capacity is less than one load. It may be dry, and will never get a load of this size. |
 | `Refused` | The planner said that its next load is undeliverable. **Only this shows a shortage.** |
 | `TimedOut` | The check of its next load timed out. |
 | `HeldBack` | A worse-served neighborhood's check timed out. |
@@ -110,6 +111,9 @@ is stopped early.
   that one and the same such set timed out twice. Either way, the load was wanted and would have fit.
 - `RequestMet` and `StorageFull` are true too. Nobody is `HeldBack` unless another is `TimedOut`, and
   a finished search leaves nobody `Interrupted`.
+- An empty tank is never called full: `StorageFull` means that there's water in it once the plan's
+  loads have arrived. The stop is `TanksTooSmall` exactly when water is owed and the capacity is less
+  than one load.
 - Each shortfall is the request plus the earlier shortfall, less what's delivered, and at least 0.
   With no plan, it's all of both.
 - Each proposal keeps every confirmed load and adds at least one. The only exception is the set with

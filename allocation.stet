@@ -22,8 +22,10 @@ pub data Check { loads: List<Loads>, verdict: Verdict }
 pub type Stop =
   // Its request and its shortfall are covered.
   | request_met
-  // Another load wouldn't fit in its tanks.
+  // Another load wouldn't fit on top of the water in its tanks.
   | storage_full
+  // It's owed water, but one load is more than its tanks can hold.
+  | tanks_too_small
   // The planner said that another load can't be delivered. Only this shows a shortage.
   | refused
   // The check of its next load timed out.
@@ -68,10 +70,14 @@ pub type Allocation {
     }
   }
 
+  claim every index, stop in @stops {
+    (stop is :tanks_too_small) == needs_larger_tanks(@request, index)
+  }
+
   claim every index in 0..@loads.size {
     match @stops[index] {
       :request_met => covers_request(@request, index, @ceilings[index])
-      :storage_full => not has_room_for(@request, index, @ceilings[index] + 1)
+      :storage_full | :tanks_too_small => not has_room_for(@request, index, @ceilings[index] + 1)
         and not covers_request(@request, index, @ceilings[index])
       :refused => @loads[index] == @ceilings[index]
         and next_load_got(:undeliverable, @request, @checks, @loads, index)
@@ -89,6 +95,14 @@ pub spec fn covers_request(request: Request, index: Int, loads: Int) -> Bool {
 
   neighborhood = request.neighborhoods[index]
   loads * request.load_liters >= neighborhood.requested_liters + neighborhood.shortfall_liters
+}
+
+pub spec fn needs_larger_tanks(request: Request, index: Int) -> Bool {
+  require 0 <= index < request.neighborhoods.size
+
+  neighborhood = request.neighborhoods[index]
+  neighborhood.requested_liters + neighborhood.shortfall_liters > 0
+    and neighborhood.capacity_liters < request.load_liters
 }
 
 // Whether a check is reason enough to give up on its set: it was refused, or has timed out twice.
@@ -130,7 +144,8 @@ pub fn Allocation.new(take request: Request, on_timeout: OnTimeout) -> Allocatio
   ceilings = request.neighborhoods.map(each => most_loads(each, load_liters))
   stops = request.neighborhoods.map(each => {
     is_room_enough = wanted_loads(each, load_liters) <= storable_loads(each, load_liters)
-    if is_room_enough { Stop.request_met } else { Stop.storage_full }
+    if is_room_enough { return Stop.request_met }
+    if each.capacity_liters < load_liters { Stop.tanks_too_small } else { Stop.storage_full }
   })
 
   Allocation { loads: List.filled(ceilings.size, Loads(0)), request, on_timeout, ceilings, stops }

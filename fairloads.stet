@@ -10,7 +10,9 @@
 
 must only panic explicitly
 
-import ./allocation { Allocation, Check, OnTimeout, Plan, Verdict, covers_request, next_load_got }
+import ./allocation {
+  Allocation, Check, OnTimeout, Plan, Verdict, covers_request, needs_larger_tanks, next_load_got,
+}
 import ./order { fair_sets_nest, has_room_for, is_fair, is_within, nobody_passed, raise }
 import ./request {
   BadRequest, Loads, Neighborhood, Request, is_first_repeat, most_loads, names_differ,
@@ -265,7 +267,7 @@ export fn Search.plan(self) -> Plan? {
     plan.stops.size == plan.loads.size and every index, loads in plan.loads {
       match plan.stops[index] {
         :request_met => covers_request(request, index, loads)
-        :storage_full => not has_room_for(request, index, loads + 1)
+        :storage_full | :tanks_too_small => not has_room_for(request, index, loads + 1)
         :refused => next_load_got(:undeliverable, request, checks, plan.loads, index)
         :timed_out => next_load_got(:timed_out, request, checks, plan.loads, index)
           and if halts { nobody_passed(request, plan.loads, index, loads) }
@@ -284,7 +286,7 @@ export fn Search.plan(self) -> Plan? {
       if covers_request(request, index, loads) {
         stop is :request_met
       } else {
-        stop is :storage_full or has_room_for(request, index, loads + 1)
+        stop is :storage_full | :tanks_too_small or has_room_for(request, index, loads + 1)
       }
     }
   }
@@ -298,6 +300,13 @@ export fn Search.plan(self) -> Plan? {
         neighborhood.stored_liters + plan.loads[index] * request.load_liters > 0
           and neighborhood.capacity_liters >= request.load_liters
       }
+    }
+  }
+
+  // They're called too small exactly when water is owed and a load is more than they can hold.
+  claim if result is some(plan) {
+    every index, stop in plan.stops {
+      (stop is :tanks_too_small) == needs_larger_tanks(request, index)
     }
   }
 

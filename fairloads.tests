@@ -50,6 +50,15 @@ test "a request that just fills the tanks is met" {
   expect outcome.plan == Plan { loads: [3], stops: [:request_met], shortfall_liters: [0] }
 }
 
+test "tanks that are too small are reported even when a timeout holds the others back" {
+  small = Neighborhood { ..dry(100, 5), capacity_liters: 9, stored_liters: each(0, 9) }
+  outcome = run([dry(100, 10), dry(100, 10), small], loads => {
+    if loads.sum() > 0 { :timed_out } else { :deliverable }
+  })
+
+  expect outcome.plan?.stops == [:timed_out, :held_back, :tanks_too_small]
+}
+
 test "a timeout isn't called a shortage, and nobody better served gets ahead" {
   outcome = run([dry(900, 30), dry(100, 30)], loads => {
     if loads[0] > 1 { :timed_out } else { :deliverable }
@@ -264,7 +273,7 @@ test "passing over timeouts uses the whole fleet, and shows no shortage" (
 
   expect outcome.plan?.loads == model_loads(town, fleet_hours)
   expect outcome.plan is some(plan)
-    and plan.stops.all(stop => stop is :request_met | :storage_full | :timed_out)
+    and plan.stops.all(stop => stop is :request_met | :storage_full | :tanks_too_small | :timed_out)
 }
 
 // A set is at most 72 loads away, so 8 checks narrow it down to one load, and one more repeats it.

@@ -91,7 +91,7 @@ type Stop string
 const (
 	// RequestMet means that its request and its shortfall are covered.
 	RequestMet Stop = "request met"
-	// StorageFull means that another load wouldn't fit in its tanks.
+	// StorageFull means that another load wouldn't fit on top of its stored water and its loads.
 	StorageFull Stop = "storage full"
 	// TanksTooSmall means that it's owed water, but its capacity is less than one load, whatever it
 	// has stored. It will never get a load of this size.

@@ -27,6 +27,8 @@ func modelPlan(request Request, trips int64) Plan {
 			switch {
 			case plan[i].ShortfallLiters == 0:
 				plan[i].Stop = RequestMet
+			case n.CapacityLiters < request.LoadLiters:
+				plan[i].Stop = TanksTooSmall
 			case n.CapacityLiters-n.StoredLiters < request.LoadLiters:
 				plan[i].Stop = StorageFull
 			default:

@@ -34,12 +34,13 @@ var verdicts = map[Verdict]C.fairloads_Verdict{
 }
 
 var stops = map[C.fairloads_Stop]Stop{
-	C.fairloads_Stop_request_met:  RequestMet,
-	C.fairloads_Stop_storage_full: StorageFull,
-	C.fairloads_Stop_refused:      Refused,
-	C.fairloads_Stop_timed_out:    TimedOut,
-	C.fairloads_Stop_held_back:    HeldBack,
-	C.fairloads_Stop_interrupted:  Interrupted,
+	C.fairloads_Stop_request_met:     RequestMet,
+	C.fairloads_Stop_storage_full:    StorageFull,
+	C.fairloads_Stop_tanks_too_small: TanksTooSmall,
+	C.fairloads_Stop_refused:         Refused,
+	C.fairloads_Stop_timed_out:       TimedOut,
+	C.fairloads_Stop_held_back:       HeldBack,
+	C.fairloads_Stop_interrupted:     Interrupted,
 }
 
 var flaws = map[C.fairloads_Flaw]string{
