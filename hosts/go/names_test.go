@@ -102,3 +102,22 @@ func TestNoNameIsSentMoreThanItCanStoreHoweverItsListed(t *testing.T) {
 		}
 	}
 }
+
+// allocateSwapping swaps the pair in the caller's own list, during the planner's first check.
+func allocateSwapping(t *testing.T, planner Planner) (Plan, error) {
+	request := thePair()
+	return Allocate(t.Context(), request, func(ctx context.Context, loads []int64) (Verdict, error) {
+		request.Neighborhoods[0], request.Neighborhoods[1] = velachery, vyasarpadi
+		return planner(ctx, loads)
+	})
+}
+
+func TestAPlanHasTheNamesAsTheyWereAtTheCall(t *testing.T) {
+	plan, err := allocateSwapping(t, fleet(99))
+	expectPlan(t, plan, err, Plan{{"Vyasarpadi", 3, StorageFull, 36000}, {"Velachery", 3, RequestMet, 0}})
+}
+
+func TestShortfallsHaveTheNamesAsTheyWereAtTheCall(t *testing.T) {
+	plan, err := allocateSwapping(t, down)
+	expectThePairsShortfalls(t, plan, err, errDown)
+}
