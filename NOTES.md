@@ -1,24 +1,13 @@
 # Notes
 
 ## Open questions about the spec
-1. **May others go ahead when the check of the worst-served neighborhood's next load times out?**
-   It may still be able to take that load, so serving a better-served one could break rule 3. But
-   stopping can leave tankers idle. We stop, unless the caller asks to pass it over. So if the very
-   first load in line always times out, nobody gets any water.
-2. **What is a shortfall?** We take it to be liters that were requested and not delivered, for any
-   reason, and it adds up from day to day until it's delivered. Leaving out what couldn't be stored
-   would starve crowded neighborhoods with small tanks. The price is that requests are trusted. In
-   a long shortage, one that asks for much less per resident than the rest may get nothing, so the
-   caller should work out all requests by one standard, and may write off old shortfalls.
-   - Two dry wards of the same size ask for 50 and 20 liters a resident each day, and share three
-     loads a day. After 30 days, one has had 89 loads and the other has had 1.
-   - A ward that asks for 25 liters a resident on ten days when its tanks are full is owed all of
-     that. With 60 liters a resident still stored, it then gets every load ahead of a dry ward.
-     The alternative is to count stored water against a request before it's carried forward.
-3. **Is a part of a deliverable set always deliverable?** We assume so. Batches rely on it, and so
-   does not asking again for a neighborhood that was refused. In one trial, a planner that only took
-   even numbers of loads was given 6 when it could deliver 8, and a shortage was reported. One that
-   took from 4 to 12 loads got no plan. The alternative is many more checks.
+None is open. The owner has settled these:
+1. When the check of the worst-served neighborhood's next load times out twice, the default is to
+   halt, even if nobody has any water yet. Passing over it is the caller's choice.
+2. A shortfall is all that was requested and not delivered. Stored water doesn't count against it.
+3. A part of a deliverable set is assumed to be deliverable.
+4. When there's no plan, the error carries the shortfalls.
+5. Tanks that are smaller than one load get no water, and have a stop of their own.
 
 ## Rules that must always hold
 1. The loads that I dispatch are exactly a set that my planner confirmed.

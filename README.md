@@ -69,6 +69,10 @@ Velachery: 2 loads, refused by the planner, 7000 L short
 - **Order.** The next load goes to whoever has the least (stored + allocated − shortfall) / residents.
 - **Limits.** A neighborhood gets at most its request plus its shortfall, rounded up to whole loads,
   and only loads that fit in its tanks now. What it doesn't get is its next `ShortfallLiters`.
+- **Requests are trusted,** so work them all out by one standard, such as liters per resident. In a
+  long shortage, a neighborhood that asks for much less than the rest may get almost nothing. Stored
+  water doesn't count against a shortfall, so one that keeps asking while its tanks are full is owed
+  all of that, and can later go ahead of one that's dry.
 - **Names.** A request in which two neighborhoods have exactly the same name is refused with
   `ErrBadRequest`, so give two places with one name different labels. Other spellings, such as
   "Saidapet" and "saidapet", aren't detected, and empty names aren't compared. A neighborhood that's
@@ -131,7 +135,8 @@ is stopped early.
 - It's **assumed** that a set that was refused doesn't become deliverable when loads are added to it.
   A refused neighborhood isn't asked about again. So if your planner refuses a set for being too
   small, or for leaving a tanker half empty, you can be told of a shortage that isn't there.
-- They're about the figures and verdicts that reach the Stet library, and the plan that leaves it.
+- They take each entry in the list to have tanks of its own. Only an exact repeat of a name is caught.
+- They're about the figures and verdicts that reach the Stet library, and the results that leave it.
   **None of the Go code is proved,** and it's Go that decides which answers count as timeouts.
 - They don't cover time or memory. `Allocate` waits for a planner that ignores its context.
 - That a finished search is given no more answers is **checked at run time**.
@@ -142,11 +147,13 @@ is stopped early.
 - Which reason is given for a rejected figure.
 - The Go package:
   - Figures of every size reach the library and come back exactly, judged by a second plain model.
-  - Names reach the library byte for byte, even if they aren't UTF-8.
+  - Names reach the library byte for byte, even if they aren't UTF-8. Plans and shortfalls have them
+    as they were when `Allocate` was called.
   - A refusal that comes after its check's deadline is a timeout, and so is a timeout error, however
     it's wrapped. Other errors that come in time reach the caller, with the plan so far.
   - If the caller's context ends during a check, the planner is told, and only a yes still counts.
-  - However a search ends, what's still owed is in the plan or in the error, and never in both.
+  - Whenever it returns from a valid request, what's still owed is in the plan or in the error, and
+    never in both. A planner's panic reaches the caller, with neither.
   - Any number of goroutines may call `Allocate` at once.
   - However a call ends, it leaves no bad pointer for Go's garbage collector.
   - Each call frees its memory however it ends, and memory doesn't grow with the checks. These tests
