@@ -74,7 +74,6 @@ fn first_repeat(neighborhoods: [Neighborhood]) -> Repeat? {
 
   var positions = Map<List<u8>, Int>()
   for index, neighborhood in neighborhoods {
-    invariant names_differ(neighborhoods, index)
     invariant every name, at in positions { 0 <= at < index and neighborhoods[at].name == name }
     invariant every done in 0..index {
       neighborhoods[done].name.is_empty() or positions.has(neighborhoods[done].name)
