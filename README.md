@@ -125,8 +125,8 @@ is stopped early.
 - A refusal is never forgotten: no later proposal has all the loads of a set that was refused.
 - The search ends. At the very worst it takes four checks for each load that's wanted and would fit,
   and two more.
-- A request is accepted exactly when a load is at least one liter, no name but the empty one is
-  repeated, and each neighborhood has a resident, no negative liters, no more stored than its
+- Names and figures are accepted exactly when a load is at least one liter, no name but the empty one
+  is repeated, and each neighborhood has a resident, no negative liters, no more stored than its
   capacity, and a request and a shortfall whose sum fits in an int64.
 - A repeated name is only reported if all the figures are good, and it's the first repeat in the list.
 - No arithmetic overflows, and no call panics or runs forever.
