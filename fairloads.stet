@@ -15,7 +15,8 @@ import ./allocation {
 }
 import ./order { fair_sets_nest, has_room_for, is_fair, is_within, nobody_passed, raise }
 import ./request {
-  BadRequest, Loads, Neighborhood, Request, is_first_repeat, most_loads, names_differ,
+  BadRequest, Loads, Neighborhood, Request, is_first_repeat, lifeline_fits, most_loads,
+  names_differ,
 }
 
 pub type Search {
@@ -87,25 +88,40 @@ export fn Search.new(
   load_liters: Int,
   neighborhoods: [Neighborhood],
   on_timeout: OnTimeout,
+  lifeline: Int = 0,
 ) -> Search fails BadRequest {
   spec are_figures_good = load_liters >= 1 and neighborhoods.all(each => each.flaw() is none)
+  spec is_rest_good = are_figures_good and names_differ(neighborhoods, neighborhoods.size)
 
   claim terminates
   claim never panics
-  claim succeeds == (are_figures_good and names_differ(neighborhoods, neighborhoods.size))
+  claim succeeds
+    == (is_rest_good
+      and lifeline >= 0
+      and lifeline_fits(lifeline, neighborhoods, neighborhoods.size))
   claim if fails :neighborhood(bad) { neighborhoods.get(bad.index)?.flaw() == bad.flaw }
   claim if fails :repeated_name(repeat) {
     are_figures_good and is_first_repeat(neighborhoods, repeat)
   }
 
+  // The lifeline is only blamed if nothing else is wrong, and then for its first overflow.
+  claim (fails :negative_lifeline) == (is_rest_good and lifeline < 0)
+  claim if fails :lifeline_overflows(index) {
+    is_rest_good
+      and 0 <= index < neighborhoods.size
+      and lifeline_fits(lifeline, neighborhoods, index)
+      and lifeline * neighborhoods[index].residents > Int.max_value()
+  }
+
   claim if succeeds {
     result.allocation.request.load_liters == load_liters
       and result.allocation.request.neighborhoods == neighborhoods
+      and result.allocation.request.lifeline == lifeline
       and result.allocation.on_timeout == on_timeout
       and result.allocation.checks.is_empty()
   }
 
-  allocation = Allocation(Request(load_liters, neighborhoods), on_timeout)
+  allocation = Allocation(Request(load_liters, neighborhoods, lifeline), on_timeout)
   Search { proposed: allocation.ceilings, batch_size: neighborhoods.size, allocation }
 }
 

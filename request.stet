@@ -25,13 +25,26 @@ pub data BadNeighborhood { index: Int, flaw: Flaw }
 // The positions of two neighborhoods with the same name.
 pub data Repeat { first: Int, second: Int }
 
-pub type BadRequest = load_size | neighborhood(BadNeighborhood) | repeated_name(Repeat)
+pub type BadRequest =
+  | load_size
+  | neighborhood(BadNeighborhood)
+  | repeated_name(Repeat)
+  | negative_lifeline
+  // The lifeline times the residents of the neighborhood at this position doesn't fit in an Int.
+  | lifeline_overflows(Int)
 
 pub type LoadSize = Int where it >= 1
 pub type Loads = Int where it >= 0
+pub type LitersPerResident = Int where it >= 0
 pub type Checked = Neighborhood where it.flaw() is none
 
-pub data Request { load_liters: LoadSize, neighborhoods: List<Checked> }
+pub type Request {
+  pub readonly load_liters: LoadSize,
+  pub readonly neighborhoods: List<Checked>,
+  // Those with less water than this go ahead of all others. At 0, nobody does.
+  pub readonly lifeline: LitersPerResident,
+}
+  claim lifeline_fits(@lifeline, @neighborhoods, @neighborhoods.size)
 
 pub fn Neighborhood.flaw(self) -> Flaw? {
   claim (result is none)
@@ -87,13 +100,25 @@ fn first_repeat(neighborhoods: [Neighborhood]) -> Repeat? {
   none
 }
 
-pub fn Request.new(load_liters: Int, neighborhoods: [Neighborhood]) -> Request fails BadRequest {
+// Whether the lifeline's liters fit in an Int for each of the first `count` neighborhoods.
+pub spec fn lifeline_fits(lifeline: Int, neighborhoods: [Neighborhood], count: Int) -> Bool {
+  require count <= neighborhoods.size
+
+  every index in 0..count { lifeline * neighborhoods[index].residents <= Int.max_value() }
+}
+
+pub fn Request.new(load_liters: Int, neighborhoods: [Neighborhood], lifeline: Int = 0) -> Request
+    fails BadRequest {
   claim succeeds
     == (load_liters >= 1
       and neighborhoods.all(each => each.flaw() is none)
-      and names_differ(neighborhoods, neighborhoods.size))
+      and names_differ(neighborhoods, neighborhoods.size)
+      and lifeline >= 0
+      and lifeline_fits(lifeline, neighborhoods, neighborhoods.size))
   claim if succeeds {
-    result.load_liters == load_liters and result.neighborhoods == neighborhoods
+    result.load_liters == load_liters
+      and result.neighborhoods == neighborhoods
+      and result.lifeline == lifeline
   }
 
   if load_liters < 1 { fail :load_size }
@@ -105,7 +130,13 @@ pub fn Request.new(load_liters: Int, neighborhoods: [Neighborhood]) -> Request f
 
   // A neighborhood that's listed twice would have its tanks filled twice.
   if first_repeat(neighborhoods) is some(repeat) { fail :repeated_name(repeat) }
-  Request { load_liters, neighborhoods: checked }
+
+  if lifeline < 0 { fail :negative_lifeline }
+  for index, neighborhood in neighborhoods {
+    if lifeline.checked_mul(neighborhood.residents) is none { fail :lifeline_overflows(index) }
+  }
+
+  Request { load_liters, neighborhoods: checked, lifeline }
 }
 
 // The whole loads that fit in its tanks.

@@ -64,3 +64,23 @@ test "the first name to be met again is refused, with its first two positions" {
 }
 
 expect Request(9_000, wards_named(["a", "A", "", ""])).neighborhoods.size == 4
+
+expect Request(9_000, [], lifeline: -1) fails :negative_lifeline
+
+test "a lifeline is refused for the first neighborhood whose liters would overflow" {
+  most = Int.max_value() / 7  // It divides exactly.
+  town = [most, most + 1, most + 2].map(residents => Neighborhood { ..ward, residents })
+  expect Request(9_000, town[..1], lifeline: 7).lifeline == 7
+  expect Request(9_000, town, lifeline: 7) fails :lifeline_overflows(1)
+}
+
+test "a bad lifeline is reported last" {
+  lifeline = each(-1, Int.max_value())
+  expect Request(0, [ward], lifeline) fails :load_size
+  expect Request(
+    9_000,
+    [ward, Neighborhood { ..ward, residents: 0 }],
+    lifeline,
+  ) fails :neighborhood(_)
+  expect Request(9_000, wards_named(["a", "a"]), lifeline) fails :repeated_name(_)
+}

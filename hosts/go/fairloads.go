@@ -24,6 +24,9 @@ type Request struct {
 	// load times out twice. That keeps tankers busy, but they may get loads that it could have had.
 	// Without this, no more loads are added.
 	PassOverTimeouts bool
+	// LifelineLitersPerResident is the lifeline. A neighborhood is below it while its stored water
+	// and its loads come to less than this times its residents. Zero means no lifeline.
+	LifelineLitersPerResident int64
 }
 
 // A Neighborhood is served as well as its stored and delivered water, less its shortfall, divided

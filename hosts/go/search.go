@@ -85,9 +85,10 @@ func newSearch(request Request) (*search, error) {
 		c:             (*C.workspace)(C.calloc(1, C.sizeof_workspace)),
 		neighborhoods: slices.Clone(request.Neighborhoods),
 	}
+	loadLiters, lifeline := C.int64_t(request.LoadLiters), C.int64_t(request.LifelineLitersPerResident)
 	result := &s.c.search
 	err := call(func() C.fairloads_TryStatus {
-		return C.fairloads_try_Search_new(&s.c.heap, C.int64_t(request.LoadLiters), slice, onTimeout, result)
+		return C.fairloads_try_Search_new(&s.c.heap, loadLiters, slice, onTimeout, lifeline, result)
 	})
 	if err == nil && result.kind == C.fairloads_SearchOrBadRequest_failed {
 		err = s.badRequest((*C.fairloads_BadRequest)(unsafe.Pointer(&result.anon0)))
@@ -108,10 +109,18 @@ func (s *search) badRequest(problem *C.fairloads_BadRequest) error {
 		at := (*C.fairloads_Repeat)(unsafe.Pointer(&problem.anon0))
 		name := s.neighborhoods[at.first].Name
 		return fmt.Errorf("%w: neighborhoods %d and %d are both named %q", ErrBadRequest, at.first, at.second, name)
+	case C.fairloads_BadRequest_negative_lifeline:
+		return fmt.Errorf("%w: the lifeline can't be negative", ErrBadRequest)
+	case C.fairloads_BadRequest_lifeline_overflows:
+		index := *(*C.int64_t)(unsafe.Pointer(&problem.anon0))
+		return s.badNeighborhood(index, "the lifeline times its residents overflows an int64")
 	}
 	bad := (*C.fairloads_BadNeighborhood)(unsafe.Pointer(&problem.anon0))
-	name := s.neighborhoods[bad.index].Name
-	return fmt.Errorf("%w: neighborhood %d (%q): %s", ErrBadRequest, bad.index, name, flaws[bad.flaw])
+	return s.badNeighborhood(bad.index, flaws[bad.flaw])
+}
+
+func (s *search) badNeighborhood(index C.int64_t, why string) error {
+	return fmt.Errorf("%w: neighborhood %d (%q): %s", ErrBadRequest, index, s.neighborhoods[index].Name, why)
 }
 
 func (s *search) close() {
