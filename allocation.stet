@@ -36,7 +36,12 @@ pub type Stop =
   | interrupted
 
 // Each list has an item for each neighborhood, in the request's order.
-pub data Plan { loads: List<Loads>, stops: List<Stop>, shortfall_liters: List<Int> }
+pub data Plan {
+  loads: List<Loads>,
+  stops: List<Stop>,
+  shortfall_liters: List<Int>,
+  gap_liters: List<Int>,
+}
 
 pub type Allocation {
   pub readonly request: Request,
@@ -243,11 +248,15 @@ fn Allocation.stop(self, index: Size) -> Stop {
 pub fn Allocation.plan(self) -> Plan? {
   if not @is_confirmed { return none }
   stops = List.filled_by(@loads.size, index => @stop(index))
-  Plan { loads: @loads, stops, shortfall_liters: @shortfalls() }
+  Plan { loads: @loads, stops, shortfall_liters: @shortfalls(), gap_liters: @gaps() }
 }
 
 pub fn Allocation.shortfalls(self) -> List<Int> {
   List.filled_by(@loads.size, index => {
     shortfall_after(@request.neighborhoods[index], @request.load_liters, @loads[index])
   })
+}
+
+pub fn Allocation.gaps(self) -> List<Int> {
+  List.filled_by(@loads.size, index => @request.lifeline_gap(index, @loads[index]))
 }

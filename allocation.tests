@@ -34,6 +34,7 @@ test "a plan says what stopped each neighborhood, and what it's short of" {
     loads: [1, 1, 2],
     stops: [:request_met, :refused, :storage_full],
     shortfall_liters: [0, 20, 10],
+    gap_liters: [0, 0, 0],
   }
 }
 

@@ -340,6 +340,15 @@ export fn Search.plan(self) -> Plan? {
     }
   }
 
+  // Each gap is what's still missing from the lifeline once the plan's loads have arrived.
+  claim if result is some(plan) {
+    plan.gap_liters.size == plan.loads.size and every index, loads in plan.loads {
+      neighborhood = request.neighborhoods[index]
+      in_tanks = neighborhood.stored_liters + loads * request.load_liters
+      plan.gap_liters[index] == max(request.lifeline * neighborhood.residents - in_tanks, 0)
+    }
+  }
+
   @allocation.plan()
 }
 
@@ -359,4 +368,22 @@ export fn Search.shortfalls(self) -> List<Int> {
   }
 
   @allocation.shortfalls()
+}
+
+// The liters by which each neighborhood is left below the lifeline, whether or not there's a plan.
+export fn Search.gaps(self) -> List<Int> {
+  spec request = @allocation.request
+
+  claim terminates
+  claim never panics
+  claim if @plan() is some(plan) { result == plan.gap_liters }
+
+  // With no plan, there's only the water that's stored.
+  claim if @plan() is none {
+    result.size == request.neighborhoods.size and every index, each in request.neighborhoods {
+      result[index] == max(request.lifeline * each.residents - each.stored_liters, 0)
+    }
+  }
+
+  @allocation.gaps()
 }

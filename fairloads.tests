@@ -35,19 +35,28 @@ fn yes_if(is_deliverable: Bool) -> Verdict {
 
 test "a short fleet is shared by the number of residents" {
   outcome = run([dry(100, 100), dry(300, 100)], loads => yes_if(loads.sum() <= 8))
-  expect outcome.plan
-    == Plan { loads: [2, 6], stops: [:refused, :refused], shortfall_liters: [80, 40] }
+  expect outcome.plan == Plan {
+    loads: [2, 6],
+    stops: [:refused, :refused],
+    shortfall_liters: [80, 40],
+    gap_liters: [0, 0],
+  }
 }
 
 test "a neighborhood that can't be reached doesn't stop the others" {
   outcome = run([dry(900, 30), dry(100, 30)], loads => yes_if(loads[0] == 0))
-  expect outcome.plan
-    == Plan { loads: [0, 3], stops: [:refused, :request_met], shortfall_liters: [30, 0] }
+  expect outcome.plan == Plan {
+    loads: [0, 3],
+    stops: [:refused, :request_met],
+    shortfall_liters: [30, 0],
+    gap_liters: [0, 0],
+  }
 }
 
 test "a request that just fills the tanks is met" {
   outcome = run([Neighborhood { ..dry(100, 30), capacity_liters: 30 }], _ => :deliverable)
-  expect outcome.plan == Plan { loads: [3], stops: [:request_met], shortfall_liters: [0] }
+  expect outcome.plan
+    == Plan { loads: [3], stops: [:request_met], shortfall_liters: [0], gap_liters: [0] }
 }
 
 test "tanks that are too small are reported even when a timeout holds the others back" {
@@ -64,8 +73,12 @@ test "a timeout isn't called a shortage, and nobody better served gets ahead" {
     if loads[0] > 1 { :timed_out } else { :deliverable }
   })
 
-  expect outcome.plan
-    == Plan { loads: [1, 1], stops: [:timed_out, :held_back], shortfall_liters: [20, 20] }
+  expect outcome.plan == Plan {
+    loads: [1, 1],
+    stops: [:timed_out, :held_back],
+    shortfall_liters: [20, 20],
+    gap_liters: [0, 0],
+  }
 }
 
 // The third check refuses the first ward's second load. The planner then gets busy, so the fourth
@@ -78,8 +91,12 @@ test "a refusal isn't forgotten when a smaller set times out" {
   })
 
   expect outcome.checks[2] == Check { loads: [2, 3], verdict: :undeliverable }
-  expect outcome.plan
-    == Plan { loads: [1, 5], stops: [:refused, :request_met], shortfall_liters: [30, 0] }
+  expect outcome.plan == Plan {
+    loads: [1, 5],
+    stops: [:refused, :request_met],
+    shortfall_liters: [30, 0],
+    gap_liters: [0, 0],
+  }
 }
 
 test "a load is given up when its check has timed out twice" {
@@ -112,13 +129,23 @@ test "all that's owed is carried forward until some of it is confirmed" {
   expect search.shortfalls() == [15, 0]
 }
 
+test "gaps are from stored water alone until some loads are confirmed" {
+  town = [Neighborhood { ..dry(50, 30), stored_liters: 5 }, dry(10, 20)]
+  var search = Search(load_liters, town, :halt, lifeline: 1)
+  expect search.gaps() == [45, 10]
+  search.answer(:deliverable)
+  expect search.gaps() == [15, 0]
+  expect search.plan()?.gap_liters == [15, 0]
+}
+
 test "the check of a plan with no loads gets a second try too" {
   var verdicts: List<Verdict> = [:deliverable, :timed_out]
   expect run([dry(100, 0)], _ => verdicts.pop() else panic("asked too often")).plan?.loads == [0]
 }
 
 test "no neighborhoods make an empty plan" {
-  expect run([], _ => :deliverable).plan == Plan { loads: [], stops: [], shortfall_liters: [] }
+  expect run([], _ => :deliverable).plan
+    == Plan { loads: [], stops: [], shortfall_liters: [], gap_liters: [] }
 }
 
 test "one check is enough when everything can be delivered" {

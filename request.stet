@@ -176,3 +176,12 @@ pub fn shortfall_after(neighborhood: Checked, load_liters: LoadSize, loads: Load
 
   max(neighborhood.requested_liters + neighborhood.shortfall_liters - loads * load_liters, 0)
 }
+
+// The liters by which a neighborhood is below the lifeline once it has had these loads, or 0.
+pub fn Request.lifeline_gap(self, index: Size, loads: Loads) -> Int {
+  proved require index < @neighborhoods.size
+  require loads <= storable_loads(@neighborhoods[index], @load_liters)
+
+  neighborhood = @neighborhoods[index]
+  max(@lifeline * neighborhood.residents - (neighborhood.stored_liters + loads * @load_liters), 0)
+}

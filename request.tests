@@ -84,3 +84,9 @@ test "a bad lifeline is reported last" {
   ) fails :neighborhood(_)
   expect Request(9_000, wards_named(["a", "a"]), lifeline) fails :repeated_name(_)
 }
+
+test "the gap counts stored water and loads, and not what's owed" {
+  request =
+    Request(9_000, [Neighborhood { ..ward, shortfall_liters: each(0, 50_000) }], lifeline: 23)
+  expect [0, 1, 2, 3].map(loads => request.lifeline_gap(0, loads)) == [18_000, 9_000, 0, 0]
+}

@@ -74,5 +74,5 @@ func TestTheLargestFiguresDontOverflow(t *testing.T) {
 		{Name: "b", Residents: most, CapacityLiters: most, ShortfallLiters: most},
 	}}
 	plan, err := Allocate(t.Context(), request, fleet(1))
-	expectPlan(t, plan, err, Plan{{"a", 0, Refused, most}, {"b", 1, RequestMet, 0}})
+	expectPlan(t, plan, err, Plan{{"a", 0, Refused, most, 0}, {"b", 1, RequestMet, 0, 0}})
 }

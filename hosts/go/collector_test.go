@@ -49,7 +49,7 @@ func TestAPlannerThatOftenFailsDoesntCrashTheProgram(t *testing.T) {
 			return Deliverable, nil
 		})
 		if !isDown {
-			expectPlan(t, plan, err, Plan{{"a", 10, RequestMet, 0}, {"b", 10, RequestMet, 0}})
+			expectPlan(t, plan, err, Plan{{"a", 10, RequestMet, 0, 0}, {"b", 10, RequestMet, 0, 0}})
 		} else if plan != nil || !errors.Is(err, down) {
 			t.Errorf("got %v and error %v", plan, err)
 		}

@@ -96,7 +96,7 @@ func TestALastYesAsTheContextEndsFinishesThePlan(t *testing.T) {
 	for _, ending := range endings {
 		t.Run(ending.name, func(t *testing.T) {
 			plan, _, err := ending.allocate(t, 1, fleet(20))
-			expectPlan(t, plan, err, Plan{{"a", 10, RequestMet, 0}, {"b", 10, RequestMet, 0}})
+			expectPlan(t, plan, err, Plan{{"a", 10, RequestMet, 0, 0}, {"b", 10, RequestMet, 0, 0}})
 		})
 	}
 }
@@ -117,5 +117,5 @@ func TestEachCheckHasAWholeCheckTimeoutOfItsOwn(t *testing.T) {
 		previous, earliest = ctx, time.Now()
 		return fleet(8)(ctx, loads)
 	})
-	expectPlan(t, plan, err, Plan{{"a", 2, Refused, 80}, {"b", 6, Refused, 40}})
+	expectPlan(t, plan, err, Plan{{"a", 2, Refused, 80, 0}, {"b", 6, Refused, 40, 0}})
 }

@@ -39,7 +39,7 @@ func breakAfterOneYes(t *testing.T, verdict Verdict, reason error) error {
 		isConfirmed = total(loads) <= 8
 		return fleet(8)(ctx, loads)
 	})
-	if failures != 1 || !slices.Equal(plan, Plan{{"a", 1, Interrupted, 90}, {"b", 1, Interrupted, 90}}) {
+	if failures != 1 || !slices.Equal(plan, Plan{{"a", 1, Interrupted, 90, 0}, {"b", 1, Interrupted, 90, 0}}) {
 		t.Errorf("verdict %d and error %v: got %v after %d failures", verdict, reason, plan, failures)
 	}
 	return err
@@ -89,7 +89,7 @@ func TestATimeoutErrorNeitherConfirmsNorRefuses(t *testing.T) {
 			t.Run(fmt.Sprintf("%v/verdict %d", reason, verdict), func(t *testing.T) {
 				slow := func(context.Context) (Verdict, error) { return verdict, reason }
 				plan, err := Allocate(t.Context(), twoWards(), slowPast(8, slow))
-				expectPlan(t, plan, err, Plan{{"a", 2, TimedOut, 80}, {"b", 6, HeldBack, 40}})
+				expectPlan(t, plan, err, Plan{{"a", 2, TimedOut, 80, 0}, {"b", 6, HeldBack, 40, 0}})
 			})
 		}
 	}
@@ -131,7 +131,7 @@ func TestOnlyAnErrorsCauseDecidesWhetherItsATimeout(t *testing.T) {
 		for _, reason := range everyWrapping(cause, 3) {
 			slow := func(context.Context) (Verdict, error) { return 0, reason }
 			plan, err := Allocate(t.Context(), twoWards(), slowPast(8, slow))
-			expectPlan(t, plan, err, Plan{{"a", 2, TimedOut, 80}, {"b", 6, HeldBack, 40}})
+			expectPlan(t, plan, err, Plan{{"a", 2, TimedOut, 80, 0}, {"b", 6, HeldBack, 40, 0}})
 		}
 	}
 	for _, cause := range others {

@@ -77,6 +77,9 @@ type Share struct {
 	// ShortfallLiters is what to carry forward, including what's left of its earlier shortfall. It's
 	// owed whatever the Stop is, so it doesn't show that tankers were short.
 	ShortfallLiters int64
+	// LifelineGapLiters is how far it's still below the lifeline once its loads arrive, or 0. It's
+	// no part of the shortfall, and doesn't show that tankers were short either.
+	LifelineGapLiters int64
 }
 
 // Loads returns the set of loads that the planner confirmed.
@@ -123,7 +126,7 @@ var (
 // Any plan that it returns is the last set of loads that the planner called Deliverable. If ctx
 // ends or the planner fails, it returns that error along with the plan so far, which is nil if
 // there's none. If a valid request ends with no plan, pass the error to Shortfalls for what to carry
-// forward.
+// forward, and for the lifeline gaps.
 //
 // Any number of goroutines may call it at once.
 func Allocate(ctx context.Context, request Request, planner Planner) (Plan, error) {

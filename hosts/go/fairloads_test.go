@@ -65,9 +65,9 @@ func TestEveryFigureReachesTheLibrary(t *testing.T) {
 	}}
 	plan, err := Allocate(t.Context(), request, fleet(6))
 	expectPlan(t, plan, err, Plan{
-		{"small tank", 2, StorageFull, 70},
-		{"missed out", 3, RequestMet, 0},
-		{"well off", 1, Refused, 20},
+		{"small tank", 2, StorageFull, 70, 0},
+		{"missed out", 3, RequestMet, 0, 0},
+		{"well off", 1, Refused, 20, 0},
 	})
 }
 
@@ -130,7 +130,7 @@ func TestThePlannerMayChangeItsLoads(t *testing.T) {
 		defer clear(loads)
 		return fleet(8)(ctx, loads)
 	})
-	expectPlan(t, plan, err, Plan{{"a", 2, Refused, 80}, {"b", 6, Refused, 40}})
+	expectPlan(t, plan, err, Plan{{"a", 2, Refused, 80, 0}, {"b", 6, Refused, 40, 0}})
 }
 
 func TestAPlannersPanicReachesTheCaller(t *testing.T) {

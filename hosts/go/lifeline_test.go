@@ -1,7 +1,10 @@
 package fairloads_test
 
 import (
+	"context"
+	"errors"
 	"math"
+	"slices"
 	"testing"
 
 	. "fairloads"
@@ -11,6 +14,7 @@ import (
 var (
 	oldWard = Neighborhood{"Old", 900, 200000, 54000, 36000, 900000}
 	newWard = Neighborhood{"New", 900, 90000, 0, 36000, 0}
+	wardJ   = Neighborhood{"J", 900, 90000, 1000, 36000, 0}
 	wardK   = Neighborhood{"K", 1 << 62, 90000, 0, 9000, 0}
 )
 
@@ -42,5 +46,44 @@ func TestABadLifelineIsReportedLast(t *testing.T) {
 		expectBadRequest(t, request, "a load has to be at least one liter")
 		request.CheckTimeout = -1
 		expectBadRequest(t, request, "CheckTimeout can't be negative")
+	}
+}
+
+func TestALifelineRaisesNoLimitAndCostsNoCheck(t *testing.T) {
+	request := withLifeline(20,
+		Neighborhood{"F", 900, 90000, 0, 0, 0},
+		Neighborhood{"G", 900, 10000, 0, 36000, 0},
+		Neighborhood{"H", 200, 5000, 1000, 8000, 0},
+		oldWard,
+	)
+	checks := 0
+	plan, err := Allocate(t.Context(), request, func(context.Context, []int64) (Verdict, error) {
+		checks++
+		return Deliverable, nil
+	})
+	expectPlan(t, plan, err, Plan{
+		{"F", 0, RequestMet, 0, 18000},
+		{"G", 1, StorageFull, 27000, 9000},
+		{"H", 0, TanksTooSmall, 8000, 3000},
+		{"Old", 16, StorageFull, 792000, 0},
+	})
+	if checks != 1 {
+		t.Errorf("it took %d checks", checks)
+	}
+}
+
+func TestAVastGapIsExact(t *testing.T) {
+	plan, err := Allocate(t.Context(), withLifeline(1, newWard, wardK), fleet(99))
+	expectPlan(t, plan, err, Plan{{"New", 4, RequestMet, 0, 0}, {"K", 1, RequestMet, 0, 4611686018427378904}})
+
+	plan, err = Allocate(t.Context(), withLifeline(math.MaxInt64, Neighborhood{Residents: 1}), fleet(0))
+	expectPlan(t, plan, err, Plan{{"", 0, RequestMet, 0, math.MaxInt64}})
+}
+
+func TestADayWithNoPlanHasGapsFromStoredWater(t *testing.T) {
+	plan, err := Allocate(t.Context(), withLifeline(20, oldWard, newWard, wardJ), down)
+	want := []Shortfall{{"Old", 936000, 0}, {"New", 36000, 18000}, {"J", 36000, 17000}}
+	if plan != nil || !errors.Is(err, ErrNothingConfirmed) || !slices.Equal(Shortfalls(err), want) {
+		t.Errorf("got %v and error %v, with the shortfalls %v", plan, err, Shortfalls(err))
 	}
 }

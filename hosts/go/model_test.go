@@ -68,6 +68,17 @@ func closeTown(random *rand.Rand, bits int) Request {
 	return request
 }
 
+// closeLifeline is none for a quarter of towns. For the rest, it's as near as it can be to a whole
+// number of loads for the first neighborhood, or it's one liter per resident more.
+func closeLifeline(random *rand.Rand, town Request) int64 {
+	if len(town.Neighborhoods) == 0 || random.IntN(4) == 0 {
+		return 0
+	}
+	residents := town.Neighborhoods[0].Residents
+	lifeline := (1+random.Int64N(4))*town.LoadLiters/residents + random.Int64N(2)
+	return min(lifeline, math.MaxInt64/(residents+2)) // No other has over two more residents.
+}
+
 func TestPlansAreAPlainModelsForFiguresOfEverySize(t *testing.T) {
 	random := rand.New(rand.NewPCG(1, 2))
 	for bits := 1; bits <= 60; bits++ { // A tank of six such loads needs all 63.
@@ -87,7 +98,7 @@ func TestAVastTankThatsNearlyFullIsntOverfilled(t *testing.T) {
 			{Name: "lake", Residents: 1, CapacityLiters: stored + 29, StoredLiters: stored, RequestedLiters: 90},
 		}}
 		plan, err := Allocate(t.Context(), request, fleet(9))
-		expectPlan(t, plan, err, Plan{{"lake", 2, StorageFull, 70}})
+		expectPlan(t, plan, err, Plan{{"lake", 2, StorageFull, 70, 0}})
 	}
 }
 
@@ -101,7 +112,7 @@ func TestTheMostLoadsReachThePlannerAndThePlan(t *testing.T) {
 		confirmed = loads
 		return Deliverable, nil
 	})
-	expectPlan(t, plan, err, Plan{{"a", most, RequestMet, 0}})
+	expectPlan(t, plan, err, Plan{{"a", most, RequestMet, 0, 0}})
 	if want := []int64{most}; !slices.Equal(confirmed, want) || !slices.Equal(plan.Loads(), want) {
 		t.Errorf("the planner confirmed %v, and the plan has %v", confirmed, plan.Loads())
 	}

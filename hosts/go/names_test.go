@@ -46,10 +46,10 @@ func TestANeighborhoodThatsListedTwiceIsRefused(t *testing.T) {
 func TestOtherSpellingsAndEmptyNamesArentRepeats(t *testing.T) {
 	plan, err := Allocate(t.Context(), saidapets("Saidapet", "saidapet", "", ""), fleet(99))
 	expectPlan(t, plan, err, Plan{
-		{"Saidapet", 2, RequestMet, 0},
-		{"saidapet", 2, RequestMet, 0},
-		{"", 2, RequestMet, 0},
-		{"", 2, RequestMet, 0},
+		{"Saidapet", 2, RequestMet, 0, 0},
+		{"saidapet", 2, RequestMet, 0, 0},
+		{"", 2, RequestMet, 0, 0},
+		{"", 2, RequestMet, 0, 0},
 	})
 }
 
@@ -114,7 +114,7 @@ func allocateSwapping(t *testing.T, planner Planner) (Plan, error) {
 
 func TestAPlanHasTheNamesAsTheyWereAtTheCall(t *testing.T) {
 	plan, err := allocateSwapping(t, fleet(99))
-	expectPlan(t, plan, err, Plan{{"Vyasarpadi", 3, StorageFull, 36000}, {"Velachery", 3, RequestMet, 0}})
+	expectPlan(t, plan, err, Plan{{"Vyasarpadi", 3, StorageFull, 36000, 0}, {"Velachery", 3, RequestMet, 0, 0}})
 }
 
 func TestShortfallsHaveTheNamesAsTheyWereAtTheCall(t *testing.T) {

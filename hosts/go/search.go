@@ -10,6 +10,7 @@ package fairloads
 //   fairloads_IntListOrNone proposal;
 //   fairloads_PlanOrNone plan;
 //   fairloads_IntList shortfalls;
+//   fairloads_IntList gaps;
 // } workspace;
 import "C"
 
@@ -166,13 +167,15 @@ func (s *search) outcome() (Plan, []Shortfall, error) {
 	}
 
 	loads, shortfalls := view(result.value.loads), view(result.value.shortfall_liters)
+	gaps := view(result.value.gap_liters)
 	plan := make(Plan, len(loads))
 	for i, stop := range unsafe.Slice(result.value.stops.data, result.value.stops.size) {
 		plan[i] = Share{
-			Name:            s.neighborhoods[i].Name,
-			Loads:           loads[i],
-			Stop:            stops[stop],
-			ShortfallLiters: shortfalls[i],
+			Name:              s.neighborhoods[i].Name,
+			Loads:             loads[i],
+			Stop:              stops[stop],
+			ShortfallLiters:   shortfalls[i],
+			LifelineGapLiters: gaps[i],
 		}
 	}
 	return plan, nil, nil
@@ -186,10 +189,16 @@ func (s *search) shortfalls() ([]Shortfall, error) {
 	if err != nil {
 		return nil, err
 	}
+	err = call(func() C.fairloads_TryStatus {
+		return C.fairloads_try_Search_gaps(&s.c.heap, s.handle, &s.c.gaps)
+	})
+	if err != nil {
+		return nil, err
+	}
 
-	shortfalls := make([]Shortfall, result.size)
+	shortfalls, gaps := make([]Shortfall, result.size), view(s.c.gaps)
 	for i, liters := range view(*result) {
-		shortfalls[i] = Shortfall{Name: s.neighborhoods[i].Name, ShortfallLiters: liters}
+		shortfalls[i] = Shortfall{Name: s.neighborhoods[i].Name, ShortfallLiters: liters, LifelineGapLiters: gaps[i]}
 	}
 	return shortfalls, nil
 }

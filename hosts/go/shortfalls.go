@@ -7,6 +7,8 @@ type Shortfall struct {
 	Name string
 	// ShortfallLiters is its request plus its earlier shortfall, so it replaces the earlier one.
 	ShortfallLiters int64
+	// LifelineGapLiters is how far its stored water is below the lifeline, or 0. Don't carry it forward.
+	LifelineGapLiters int64
 }
 
 // Shortfalls returns a Shortfall for each neighborhood, in the request's order, if err is or wraps

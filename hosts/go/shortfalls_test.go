@@ -33,7 +33,7 @@ func expectThePairsShortfalls(t *testing.T, plan Plan, err, cause error) {
 	if plan != nil || !errors.Is(err, ErrNothingConfirmed) || !errors.Is(err, cause) {
 		t.Errorf("got %v and error %v, want no plan and %v", plan, err, cause)
 	}
-	want := []Shortfall{{"Vyasarpadi", 63000}, {"Velachery", 25000}}
+	want := []Shortfall{{"Vyasarpadi", 63000, 0}, {"Velachery", 25000, 0}}
 	if got := Shortfalls(err); !slices.Equal(got, want) {
 		t.Errorf("got the shortfalls %v, want %v", got, want)
 	}
@@ -69,7 +69,7 @@ func TestACanceledDayIsCarriedForward(t *testing.T) {
 
 func TestAnErrorThatComesWithAPlanHasNoShortfalls(t *testing.T) {
 	plan, err := Allocate(t.Context(), thePair(), failsAfterOneYes(errDown))
-	want := Plan{{"Vyasarpadi", 2, Interrupted, 45000}, {"Velachery", 0, Interrupted, 25000}}
+	want := Plan{{"Vyasarpadi", 2, Interrupted, 45000, 0}, {"Velachery", 0, Interrupted, 25000, 0}}
 	if !slices.Equal(plan, want) || !errors.Is(err, errDown) || Shortfalls(err) != nil {
 		t.Errorf("got %v and error %v, with the shortfalls %v", plan, err, Shortfalls(err))
 	}
@@ -85,6 +85,7 @@ func TestWaterIsDeliveredOrCarriedForwardOnceHoweverTheDayEnds(t *testing.T) {
 	for range 10_000 {
 		request := closeTown(random, 1+random.IntN(60))
 		request.PassOverTimeouts = random.IntN(2) == 0
+		request.LifelineLitersPerResident = closeLifeline(random, request)
 		ctx, cancel := context.WithCancel(t.Context())
 		mayCancel := func() {
 			if random.IntN(20) == 0 {
@@ -100,15 +101,17 @@ func TestWaterIsDeliveredOrCarriedForwardOnceHoweverTheDayEnds(t *testing.T) {
 
 		carried := Shortfalls(fmt.Errorf("the caller's own wrapper: %w", err))
 		for _, share := range plan {
-			carried = append(carried, Shortfall{share.Name, share.ShortfallLiters})
+			carried = append(carried, Shortfall{share.Name, share.ShortfallLiters, share.LifelineGapLiters})
 		}
 		var want []Shortfall
 		for i, n := range request.Neighborhoods {
 			owed := n.RequestedLiters + n.ShortfallLiters
+			gap := max(request.LifelineLitersPerResident*n.Residents-n.StoredLiters, 0)
 			if plan != nil {
 				owed = max(owed-plan[i].Loads*request.LoadLiters, 0)
+				gap = max(gap-plan[i].Loads*request.LoadLiters, 0)
 			}
-			want = append(want, Shortfall{n.Name, owed})
+			want = append(want, Shortfall{n.Name, owed, gap})
 		}
 		if !slices.Equal(carried, want) {
 			t.Fatalf("%+v: the plan %v and error %v carry %v, want %v", request, plan, err, carried, want)

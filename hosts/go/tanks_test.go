@@ -8,7 +8,7 @@ import (
 
 func TestAnEmptyTankThatsSmallerThanALoadIsntCalledFull(t *testing.T) {
 	plan, err := Allocate(t.Context(), tankersFor(Neighborhood{"A", 200, 5000, 0, 5000, 0}), fleet(99))
-	expectPlan(t, plan, err, Plan{{"A", 0, "tanks smaller than one load", 5000}})
+	expectPlan(t, plan, err, Plan{{"A", 0, "tanks smaller than one load", 5000, 0}})
 }
 
 func TestTanksAreTooSmallJustWhenWaterIsOwedAndNoLoadCouldEverFit(t *testing.T) {
@@ -20,10 +20,10 @@ func TestTanksAreTooSmallJustWhenWaterIsOwedAndNoLoadCouldEverFit(t *testing.T) 
 		Neighborhood{"no tanks", 200, 0, 0, 1, 0},
 	), fleet(99))
 	expectPlan(t, plan, err, Plan{
-		{"B", 1, RequestMet, 0},
-		{"C", 0, StorageFull, 5000},
-		{"D", 0, TanksTooSmall, 5000},
-		{"E", 0, RequestMet, 0},
-		{"no tanks", 0, TanksTooSmall, 1},
+		{"B", 1, RequestMet, 0, 0},
+		{"C", 0, StorageFull, 5000, 0},
+		{"D", 0, TanksTooSmall, 5000, 0},
+		{"E", 0, RequestMet, 0, 0},
+		{"no tanks", 0, TanksTooSmall, 1, 0},
 	})
 }

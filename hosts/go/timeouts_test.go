@@ -55,7 +55,7 @@ func TestNoKindOfTimeoutIsAShortage(t *testing.T) {
 			request := twoWards()
 			request.CheckTimeout = kind.limit
 			plan, err := Allocate(t.Context(), request, slowPast(8, kind.slow))
-			expectPlan(t, plan, err, Plan{{"a", 2, TimedOut, 80}, {"b", 6, HeldBack, 40}})
+			expectPlan(t, plan, err, Plan{{"a", 2, TimedOut, 80, 0}, {"b", 6, HeldBack, 40, 0}})
 		})
 	}
 }
@@ -69,11 +69,11 @@ func TestTimeoutsArePassedOverOnlyOnRequest(t *testing.T) {
 	}
 	request := twoWards()
 	plan, err := Allocate(t.Context(), request, hardToRoute)
-	expectPlan(t, plan, err, Plan{{"a", 1, TimedOut, 90}, {"b", 3, HeldBack, 70}})
+	expectPlan(t, plan, err, Plan{{"a", 1, TimedOut, 90, 0}, {"b", 3, HeldBack, 70, 0}})
 
 	request.PassOverTimeouts = true
 	plan, err = Allocate(t.Context(), request, hardToRoute)
-	expectPlan(t, plan, err, Plan{{"a", 1, TimedOut, 90}, {"b", 10, RequestMet, 0}})
+	expectPlan(t, plan, err, Plan{{"a", 1, TimedOut, 90, 0}, {"b", 10, RequestMet, 0, 0}})
 }
 
 func TestALateYesStillCounts(t *testing.T) {
@@ -83,14 +83,14 @@ func TestALateYesStillCounts(t *testing.T) {
 		<-ctx.Done()
 		return Deliverable, nil
 	})
-	expectPlan(t, plan, err, Plan{{"a", 10, RequestMet, 0}, {"b", 10, RequestMet, 0}})
+	expectPlan(t, plan, err, Plan{{"a", 10, RequestMet, 0, 0}, {"b", 10, RequestMet, 0, 0}})
 }
 
 func TestARefusalInTimeIsAShortage(t *testing.T) {
 	request := twoWards()
 	request.CheckTimeout = time.Hour
 	plan, err := Allocate(t.Context(), request, fleet(8))
-	expectPlan(t, plan, err, Plan{{"a", 2, Refused, 80}, {"b", 6, Refused, 40}})
+	expectPlan(t, plan, err, Plan{{"a", 2, Refused, 80, 0}, {"b", 6, Refused, 40, 0}})
 }
 
 func TestCancelingDuringAnyCheckKeepsWhatWasConfirmed(t *testing.T) {
