@@ -13,7 +13,9 @@ must only panic explicitly
 import ./allocation {
   Allocation, Check, OnTimeout, Plan, Verdict, covers_request, needs_larger_tanks, next_load_got,
 }
-import ./order { fair_sets_nest, has_room_for, is_fair, is_within, nobody_passed, raise }
+import ./order {
+  fair_sets_nest, has_room_for, is_below_lifeline, is_fair, is_within, nobody_passed, raise,
+}
 import ./request {
   BadRequest, Loads, Neighborhood, Request, is_first_repeat, lifeline_fits, most_loads,
   names_differ,
@@ -290,6 +292,21 @@ export fn Search.plan(self) -> Plan? {
         :held_back =>
           halts and plan.stops.has(:timed_out) and nobody_passed(request, plan.loads, index, loads)
         :interrupted => @proposed is not none and nobody_passed(request, plan.loads, index, loads)
+      }
+    }
+  }
+
+  // While one below the lifeline is owed a load and has room, nobody gets a load once they're at
+  // the lifeline, unless that one was refused, or timed out and the caller chose to pass over
+  // those.
+  claim if result is some(plan) {
+    every index, loads in plan.loads {
+      is_waiting = is_below_lifeline(request, index, loads)
+        and not covers_request(request, index, loads)
+        and has_room_for(request, index, loads + 1)
+      is_let_go = plan.stops[index] is :refused or (plan.stops[index] is :timed_out and not halts)
+      if is_waiting and not is_let_go {
+        every other, had in plan.loads { had == 0 or is_below_lifeline(request, other, had - 1) }
       }
     }
   }

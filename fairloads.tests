@@ -18,8 +18,9 @@ fn run(
   neighborhoods: [Neighborhood],
   planner: fn([Loads]) -> Verdict,
   on_timeout: OnTimeout = :halt,
+  lifeline: Int = 0,
 ) -> Run {
-  var search = Search(load_liters, neighborhoods, on_timeout), checks = List<Check>()
+  var search = Search(load_liters, neighborhoods, on_timeout, lifeline), checks = List<Check>()
   while search.proposal() is some(loads) {
     verdict = planner(loads)
     checks.push(Check { loads, verdict })
@@ -185,6 +186,7 @@ test "a vast request costs little when the fleet is small" {
 // The numbers are small, so that ties and full tanks are common.
 type Residents = Int where 1 <= it <= 6
 type Liters = Int where 0 <= it <= 90
+type Lifeline = Int where 0 <= it <= 40
 type Trips = Int where 0 <= it <= 12
 
 data Place {
@@ -221,10 +223,10 @@ fn can_deliver(town: [Place], fleet_hours: Int, loads: [Loads]) -> Bool {
 
 // The spec, read plainly: each load goes to the worst-served place that can still take one. It asks
 // about everyone again for each load, and shares no code with the library.
-fn model_loads(town: [Place], fleet_hours: Int) -> List<Loads> {
+fn model_loads(town: [Place], fleet_hours: Int, lifeline: Int) -> List<Loads> {
   var loads = List.filled(town.size, Loads(0))
   loop {
-    var worst: Size? = none, least = F64.infinity()
+    var worst: Size? = none, least = (2, 0.0, 0.0)
     for index, place in town {
       delivered = loads[index] * load_liters
       if delivered + load_liters > place.room { continue }
@@ -232,10 +234,16 @@ fn model_loads(town: [Place], fleet_hours: Int) -> List<Loads> {
 
       var more = copy loads
       more[index] += 1
-      per_resident = F64(place.stored + delivered - place.shortfall) / F64(place.residents)
-      if per_resident < least and can_deliver(town, fleet_hours, more) {
+      residents = F64(place.residents)
+      rank = if place.stored + delivered < lifeline * place.residents {
+        (0, F64(place.stored + delivered) / residents, F64(-place.shortfall) / residents)
+      } else {
+        (1, F64(place.stored + delivered - place.shortfall) / residents, 0.0)
+      }
+
+      if rank < least and can_deliver(town, fleet_hours, more) {
         worst = index
-        least = per_resident
+        least = rank
       }
     }
 
@@ -244,37 +252,56 @@ fn model_loads(town: [Place], fleet_hours: Int) -> List<Loads> {
   }
 }
 
-test "the loads are those of a plain model" (town: Town, fleet_hours: u8) {
-  outcome = run(neighborhoods_of(town), loads => yes_if(can_deliver(town, fleet_hours, loads)))
-  expect outcome.plan?.loads == model_loads(town, fleet_hours)
+test "the loads are those of a plain model" (town: Town, fleet_hours: u8, lifeline: Lifeline) {
+  outcome = run(
+    neighborhoods_of(town),
+    loads => yes_if(can_deliver(town, fleet_hours, loads)),
+    :halt,
+    lifeline,
+  )
+  expect outcome.plan?.loads == model_loads(town, fleet_hours, lifeline)
 }
 
 test "any answers at all end in the last confirmed loads" (
   town: Town,
   verdicts: List<Verdict>,
   on_timeout: OnTimeout,
+  lifeline: Lifeline,
 ) {
   var left = copy verdicts
-  outcome = run(neighborhoods_of(town), _ => left.pop() else :deliverable, on_timeout)
+  outcome = run(neighborhoods_of(town), _ => left.pop() else :deliverable, on_timeout, lifeline)
   confirmed = outcome.checks.last_where(check => check.verdict is :deliverable)
   expect outcome.plan?.loads == confirmed?.loads
 }
 
-test "a planner that only says yes or times out shows no shortage" (town: Town, fleet_hours: u8) {
+test "a planner that only says yes or times out shows no shortage" (
+  town: Town,
+  fleet_hours: u8,
+  lifeline: Lifeline,
+) {
   outcome = run(neighborhoods_of(town), loads => {
     if can_deliver(town, fleet_hours, loads) { :deliverable } else { :timed_out }
-  })
+  }, :halt, lifeline)
 
   expect outcome.plan is some(plan) and not plan.stops.has(Stop.refused)
 }
 
-test "no set of loads is checked twice" (town: Town, fleet_hours: u8) {
-  outcome = run(neighborhoods_of(town), loads => yes_if(can_deliver(town, fleet_hours, loads)))
+test "no set of loads is checked twice" (town: Town, fleet_hours: u8, lifeline: Lifeline) {
+  outcome = run(
+    neighborhoods_of(town),
+    loads => yes_if(can_deliver(town, fleet_hours, loads)),
+    :halt,
+    lifeline,
+  )
   expect Set.of(outcome.checks.map(check => check.loads)).size == outcome.checks.size
 }
 
-test "one timeout, wherever it falls, doesn't change the loads" (town: Town, fleet_hours: u8) {
-  expected = model_loads(town, fleet_hours)
+test "one timeout, wherever it falls, doesn't change the loads" (
+  town: Town,
+  fleet_hours: u8,
+  lifeline: Lifeline,
+) {
+  expected = model_loads(town, fleet_hours, lifeline)
   for slow_check in 0..20 {
     var count = 0
     outcome = run(neighborhoods_of(town), loads => {
@@ -284,7 +311,7 @@ test "one timeout, wherever it falls, doesn't change the loads" (town: Town, fle
       } else {
         yes_if(can_deliver(town, fleet_hours, loads))
       }
-    })
+    }, :halt, lifeline)
 
     expect outcome.plan?.loads == expected
   }
@@ -293,12 +320,13 @@ test "one timeout, wherever it falls, doesn't change the loads" (town: Town, fle
 test "passing over timeouts uses the whole fleet, and shows no shortage" (
   town: Town,
   fleet_hours: u8,
+  lifeline: Lifeline,
 ) {
   outcome = run(neighborhoods_of(town), loads => {
     if can_deliver(town, fleet_hours, loads) { :deliverable } else { :timed_out }
-  }, :pass_over)
+  }, :pass_over, lifeline)
 
-  expect outcome.plan?.loads == model_loads(town, fleet_hours)
+  expect outcome.plan?.loads == model_loads(town, fleet_hours, lifeline)
   expect outcome.plan is some(plan)
     and plan.stops.all(stop => stop is :request_met | :storage_full | :tanks_too_small | :timed_out)
 }
@@ -309,6 +337,7 @@ test "the search ends whatever the planner keeps saying" (
   first: Verdict,
   rest: List<Verdict>,
   on_timeout: OnTimeout,
+  lifeline: Lifeline,
 ) {
   verdicts = [first] + rest
   most_checks = 9 * (town.sum(place => place.room / load_liters) + town.size + 1)
@@ -317,7 +346,7 @@ test "the search ends whatever the planner keeps saying" (
     count += 1
     if count > most_checks { panic("the search isn't getting anywhere") }
     verdicts[count % verdicts.size]
-  }, on_timeout)
+  }, on_timeout, lifeline)
 }
 
 // All three ask for the same per resident, but the last can only store a third of that.

@@ -1,4 +1,5 @@
-// The order in which loads are handed out: the least water per resident goes first.
+// The order in which loads are handed out: the least water per resident goes first. Those below the
+// lifeline go ahead of all others, and their shortfalls only break ties.
 //
 // `loads` is what each neighborhood has so far, and `ceilings` is the most that each may have.
 
@@ -6,23 +7,36 @@ must only panic explicitly
 
 import ./request { Loads, Request }
 
-// The water that a neighborhood counts as having with these loads. A shortfall can make it
-// negative.
+// The water in a neighborhood's tanks once it has had these loads.
 pub spec fn water(request: Request, index: Int, loads: Int) -> Int {
   require 0 <= index < request.neighborhoods.size
 
-  neighborhood = request.neighborhoods[index]
-  neighborhood.stored_liters + loads * request.load_liters - neighborhood.shortfall_liters
+  request.neighborhoods[index].stored_liters + loads * request.load_liters
 }
 
-// Whether `a` with `a_loads` has less water per resident than `b` with `b_loads`, or has just as
-// much and isn't listed later.
+pub spec fn is_below_lifeline(request: Request, index: Int, loads: Int) -> Bool {
+  require 0 <= index < request.neighborhoods.size
+
+  water(request, index, loads) < request.lifeline * request.neighborhoods[index].residents
+}
+
+// Whether `a` with `a_loads` is worse served than `b` with `b_loads`, or is served just as well and
+// isn't listed later. Each side is multiplied by the other's residents, to compare per resident.
 pub spec fn goes_first(request: Request, a: Int, a_loads: Int, b: Int, b_loads: Int) -> Bool {
   require 0 <= a < request.neighborhoods.size, 0 <= b < request.neighborhoods.size
 
-  left = water(request, a, a_loads) * request.neighborhoods[b].residents
-  right = water(request, b, b_loads) * request.neighborhoods[a].residents
-  left < right or (left == right and a <= b)
+  is_a_below = is_below_lifeline(request, a, a_loads)
+  if is_a_below != is_below_lifeline(request, b, b_loads) { return is_a_below }
+
+  a_water = water(request, a, a_loads) * request.neighborhoods[b].residents
+  b_water = water(request, b, b_loads) * request.neighborhoods[a].residents
+  a_owed = request.neighborhoods[a].shortfall_liters * request.neighborhoods[b].residents
+  b_owed = request.neighborhoods[b].shortfall_liters * request.neighborhoods[a].residents
+  if is_a_below {
+    a_water < b_water or (a_water == b_water and (a_owed > b_owed or (a_owed == b_owed and a <= b)))
+  } else {
+    a_water - a_owed < b_water - b_owed or (a_water - a_owed == b_water - b_owed and a <= b)
+  }
 }
 
 // Whether every load in `loads` went to a neighborhood that was then worse served than `waiting`
@@ -84,18 +98,28 @@ proof fn one_fair_set(request: Request, ceilings: [Loads], a: [Loads], b: [Loads
 }
 
 // Water per resident. It's kept as a fraction, since rounding could put two in the wrong order.
-data Level { liters: Int, residents: Int }
+data Level { is_below_lifeline: Bool, liters: Int, shortfall_liters: Int, residents: Int }
 
 fn Level.is_below(self, other: Level) -> Bool {
-  i128(@liters) * i128(other.residents) < i128(other.liters) * i128(@residents)
+  if @is_below_lifeline != other.is_below_lifeline { return @is_below_lifeline }
+  left = i128(@liters) * i128(other.residents)
+  right = i128(other.liters) * i128(@residents)
+  if left != right or not @is_below_lifeline { return left < right }
+  i128(@shortfall_liters) * i128(other.residents) > i128(other.shortfall_liters) * i128(@residents)
 }
 
 fn level(request: Request, index: Size, loads: Loads) -> Level {
   proved require index < request.neighborhoods.size and has_room_for(request, index, loads)
 
   neighborhood = request.neighborhoods[index]
-  liters = neighborhood.stored_liters + loads * request.load_liters - neighborhood.shortfall_liters
-  Level { liters, residents: neighborhood.residents }
+  in_tanks = neighborhood.stored_liters + loads * request.load_liters
+  is_below = in_tanks < request.lifeline * neighborhood.residents
+  Level {
+    is_below_lifeline: is_below,
+    liters: if is_below { in_tanks } else { in_tanks - neighborhood.shortfall_liters },
+    shortfall_liters: neighborhood.shortfall_liters,
+    residents: neighborhood.residents,
+  }
 }
 
 // The worst-served neighborhood that's below its ceiling.

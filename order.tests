@@ -1,7 +1,7 @@
 import ./request { Neighborhood }
 
 // Each neighborhood is (residents, stored liters, shortfall), and has all the room there is.
-fn city(load_liters: Int, figures: [(Int, Int, Int)]) -> Request {
+fn city(load_liters: Int, figures: [(Int, Int, Int)], lifeline: Int = 0) -> Request {
   neighborhoods = figures.map(((residents, stored_liters, shortfall_liters)) => Neighborhood {
     residents,
     capacity_liters: Int.max_value(),
@@ -10,7 +10,7 @@ fn city(load_liters: Int, figures: [(Int, Int, Int)]) -> Request {
     shortfall_liters,
   })
 
-  Request(load_liters, neighborhoods)
+  Request(load_liters, neighborhoods, lifeline)
 }
 
 test "water is counted per resident" {
@@ -41,4 +41,31 @@ test "levels that a float couldn't tell apart are still in order" {
   huge = Int.max_value()
   request = city(1, [(huge, huge - 1, 0), (huge - 1, huge - 2, 0)])
   expect next_in_line(request, [1, 1], [0, 0]) == 1
+}
+
+test "one below the lifeline goes ahead of any shortfall, until it's exactly at it" {
+  request = city(1_000, [(100, 2_000, 900_000), (100, 0, 0)], lifeline: 20)
+  expect raise(request, [9, 9], [0, 0], 2) == [0, 2]
+  expect raise(request, [9, 9], [0, 0], 3) == [1, 2]
+}
+
+test "below the lifeline, a shortfall only breaks a tie" {
+  request =
+    city(1_000, [(200, 0, 300), (100, 0, 200), (100, 1, 900_000), (100, 0, 150)], lifeline: 99)
+  ceilings = List.filled(4, Loads(9))
+  expect [1, 2, 3].map(count => raise(request, ceilings, [0, 0, 0, 0], count))
+    == [[0, 1, 0, 0], [1, 1, 0, 0], [1, 1, 0, 1]]
+}
+
+test "at or above the lifeline, a shortfall breaks no tie" {
+  request = city(1_000, [(100, 2_000, 0), (100, 3_000, 1_000)], lifeline: each(0, 20))
+  expect next_in_line(request, [9, 9], [0, 0]) == 0
+}
+
+test "below the lifeline too, what a float couldn't tell apart is in order" {
+  huge = Int.max_value()
+  by_water = city(1, [(huge, huge - 1, 0), (huge - 1, huge - 2, 0)], lifeline: 1)
+  by_shortfall = city(1, [(huge - 1, 0, huge - 2), (huge, 0, huge - 1)], lifeline: 1)
+  expect next_in_line(by_water, [1, 1], [0, 0]) == 1
+  expect next_in_line(by_shortfall, [1, 1], [0, 0]) == 1
 }

@@ -30,7 +30,8 @@ type Request struct {
 }
 
 // A Neighborhood is served as well as its stored and delivered water, less its shortfall, divided
-// by its residents.
+// by its residents. But those below the lifeline are worse served than all others, and among them a
+// shortfall only breaks a tie.
 type Neighborhood struct {
 	// Name labels it in the plan and in errors. No two may be exactly the same, unless they're empty.
 	Name      string

@@ -87,3 +87,80 @@ func TestADayWithNoPlanHasGapsFromStoredWater(t *testing.T) {
 		t.Errorf("got %v and error %v, with the shortfalls %v", plan, err, Shortfalls(err))
 	}
 }
+
+func TestALifelineComesBeforeAnOldShortfall(t *testing.T) {
+	plan, err := Allocate(t.Context(), withLifeline(20, oldWard, newWard), fleet(5))
+	expectPlan(t, plan, err, Plan{{"Old", 3, Refused, 909000, 0}, {"New", 2, Refused, 18000, 0}})
+
+	plan, err = Allocate(t.Context(), withLifeline(0, oldWard, newWard), fleet(5))
+	expectPlan(t, plan, err, Plan{{"Old", 5, Refused, 891000, 0}, {"New", 0, Refused, 36000, 0}})
+}
+
+func TestExactlyAtTheLifelineIsntBelowIt(t *testing.T) {
+	request := withLifeline(20, oldWard, newWard)
+	request.Neighborhoods[1].StoredLiters = 17999
+	plan, err := Allocate(t.Context(), request, fleet(1))
+	expectPlan(t, plan, err, Plan{{"Old", 0, Refused, 936000, 0}, {"New", 1, Refused, 27000, 0}})
+
+	request.Neighborhoods[1].StoredLiters = 18000
+	plan, err = Allocate(t.Context(), request, fleet(1))
+	expectPlan(t, plan, err, Plan{{"Old", 1, Refused, 927000, 0}, {"New", 0, Refused, 36000, 0}})
+}
+
+func TestBelowTheLifelineTheLeastWaterGoesFirst(t *testing.T) {
+	request := withLifeline(20,
+		Neighborhood{"A", 1800, 90000, 0, 72000, 0},
+		Neighborhood{"B", 900, 90000, 9000, 36000, 500000},
+	)
+	plan, err := Allocate(t.Context(), request, fleet(2))
+	expectPlan(t, plan, err, Plan{{"A", 2, Refused, 54000, 18000}, {"B", 0, Refused, 536000, 9000}})
+
+	plan, err = Allocate(t.Context(), request, fleet(3))
+	expectPlan(t, plan, err, Plan{{"A", 2, Refused, 54000, 18000}, {"B", 1, Refused, 527000, 0}})
+}
+
+func TestBelowTheLifelineATieGoesToTheLargerShortfallPerResident(t *testing.T) {
+	request := withLifeline(20,
+		Neighborhood{"C", 1800, 90000, 0, 72000, 18000},
+		Neighborhood{"D", 900, 90000, 0, 36000, 9000},
+		Neighborhood{"E", 450, 90000, 0, 18000, 5400},
+	)
+	d, e := Share{"D", 0, Refused, 45000, 18000}, Share{"E", 1, Refused, 14400, 0}
+	plan, err := Allocate(t.Context(), request, fleet(1))
+	expectPlan(t, plan, err, Plan{{"C", 0, Refused, 90000, 36000}, d, e})
+
+	plan, err = Allocate(t.Context(), request, fleet(2))
+	expectPlan(t, plan, err, Plan{{"C", 1, Refused, 81000, 27000}, d, e})
+}
+
+// unless gives this verdict on every set with a load for one neighborhood, and asks others about the rest.
+func unless(index int, verdict Verdict, others Planner) Planner {
+	return func(ctx context.Context, loads []int64) (Verdict, error) {
+		if loads[index] > 0 {
+			return verdict, nil
+		}
+		return others(ctx, loads)
+	}
+}
+
+func TestOneBelowTheLifelineThatsRefusedOrPassedOverHoldsNobodyUp(t *testing.T) {
+	request := withLifeline(20, oldWard, newWard, wardJ)
+	old, j := Share{"Old", 16, StorageFull, 792000, 0}, Share{"J", 4, RequestMet, 0, 0}
+	plan, err := Allocate(t.Context(), request, unless(1, Undeliverable, fleet(99)))
+	expectPlan(t, plan, err, Plan{old, {"New", 0, Refused, 36000, 18000}, j})
+
+	request.PassOverTimeouts = true
+	plan, err = Allocate(t.Context(), request, unless(1, Unknown, fleet(99)))
+	expectPlan(t, plan, err, Plan{old, {"New", 0, TimedOut, 36000, 18000}, j})
+}
+
+func TestADryNewcomerToALongShortageIsServedOnItsFirstDay(t *testing.T) {
+	veteran := Neighborhood{"", 2700, 200000, 0, 108000, 60 * 54000} // It has had half of it for 60 days.
+	city := append(slices.Repeat([]Neighborhood{veteran}, 200), newWard)
+	for lifeline, want := range map[int64]int64{0: 0, 20: 2} {
+		plan, err := Allocate(t.Context(), withLifeline(lifeline, city...), fleet(1200))
+		if err != nil || total(plan.Loads()) != 1200 || plan[200].Loads != want {
+			t.Errorf("lifeline %d: got %v and error %v", lifeline, plan.Loads(), err)
+		}
+	}
+}

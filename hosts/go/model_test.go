@@ -22,8 +22,9 @@ func modelPlan(request Request, trips int64) Plan {
 	}
 	for ; ; trips-- {
 		var worst int
-		var least *big.Rat
+		var least []*big.Rat
 		for i, n := range tanks {
+			plan[i].LifelineGapLiters = max(request.LifelineLitersPerResident*n.Residents-n.StoredLiters, 0)
 			switch {
 			case plan[i].ShortfallLiters == 0:
 				plan[i].Stop = RequestMet
@@ -33,9 +34,13 @@ func modelPlan(request Request, trips int64) Plan {
 				plan[i].Stop = StorageFull
 			default:
 				plan[i].Stop = Refused
-				perResident := big.NewRat(n.StoredLiters-n.ShortfallLiters, n.Residents)
-				if least == nil || perResident.Cmp(least) < 0 {
-					worst, least = i, perResident
+				perResident := func(liters int64) *big.Rat { return big.NewRat(liters, n.Residents) }
+				rank := []*big.Rat{big.NewRat(1, 1), perResident(n.StoredLiters - n.ShortfallLiters)}
+				if plan[i].LifelineGapLiters > 0 {
+					rank = []*big.Rat{big.NewRat(0, 1), perResident(n.StoredLiters), perResident(-n.ShortfallLiters)}
+				}
+				if least == nil || slices.CompareFunc(rank, least, (*big.Rat).Cmp) < 0 {
+					worst, least = i, rank
 				}
 			}
 		}
@@ -84,9 +89,12 @@ func TestPlansAreAPlainModelsForFiguresOfEverySize(t *testing.T) {
 	for bits := 1; bits <= 60; bits++ { // A tank of six such loads needs all 63.
 		for range 100 {
 			request, trips := closeTown(random, bits), random.Int64N(10)
-			plan, err := Allocate(t.Context(), request, fleet(trips))
-			if want := modelPlan(request, trips); err != nil || !slices.Equal(plan, want) {
-				t.Fatalf("%d trips for %+v: got %v and error %v, want %v", trips, request, plan, err, want)
+			for _, lifeline := range []int64{0, closeLifeline(random, request)} {
+				request.LifelineLitersPerResident = lifeline
+				plan, err := Allocate(t.Context(), request, fleet(trips))
+				if want := modelPlan(request, trips); err != nil || !slices.Equal(plan, want) {
+					t.Fatalf("%d trips for %+v: got %v and error %v, want %v", trips, request, plan, err, want)
+				}
 			}
 		}
 	}
