@@ -3,7 +3,10 @@
 
 must only panic explicitly
 
-import ./order { has_room_for, is_fair, is_within, nobody_passed }
+import ./order {
+  fits, goes_first, has_room_for, is_below_lifeline, is_fair, is_within, nobody_passed,
+  only_lifelines_passed,
+}
 import ./request { Loads, Request, most_loads, shortfall_after, storable_loads, wanted_loads }
 
 // The planner's answer about one set of loads.
@@ -11,7 +14,8 @@ pub type Verdict = deliverable | undeliverable | timed_out
 
 // What to do when it's unknown whether the worst-served neighborhood can take its next load.
 pub type OnTimeout =
-  // Add no more loads, since any other would be out of turn if it can.
+  // Add no more loads, since any other would be out of turn if it can. But the others that are
+  // below the lifeline go on until they reach it.
   | halt
   // Go on with the others, so that tankers aren't left idle.
   | pass_over
@@ -52,8 +56,6 @@ pub type Allocation {
   // The most that each neighborhood may still get, and what will stop it there.
   pub readonly ceilings: List<Loads>,
   pub readonly stops: List<Stop>,
-  // The worst-served neighborhood may or may not be able to take a load, so nobody else gets one.
-  pub readonly is_halted: Bool = false,
   // All that the planner has answered.
   pub readonly checks: ProofOnly<List<Check>> = proof_only([]),
 }
@@ -65,10 +67,9 @@ pub type Allocation {
     if check.verdict is :deliverable { is_within(check.loads, @loads) }
   }
 
-  claim if @is_halted { @on_timeout is :halt and @stops.has(:timed_out) }
   claim every index in 0..@loads.size {
     most = most_loads(@request.neighborhoods[index], @request.load_liters)
-    if @stops[index] is :refused | :timed_out {
+    if @stops[index] is :refused | :timed_out | :held_back {
       @ceilings[index] < most
     } else {
       @ceilings[index] == most
@@ -89,9 +90,13 @@ pub type Allocation {
       :timed_out => @loads[index] == @ceilings[index]
         and next_load_got(:timed_out, @request, @checks, @loads, index)
         and if @on_timeout is :halt {
-          @is_halted and nobody_passed(@request, @loads, index, @loads[index])
+          only_lifelines_passed(@request, @ceilings, index, @ceilings[index])
         }
-      :held_back | :interrupted => false
+      :held_back => @on_timeout is :halt
+        and not is_below_lifeline(@request, index, @ceilings[index])
+        and nobody_passed(@request, @ceilings, index, @ceilings[index])
+        and is_behind_a_timeout(@request, @stops, @ceilings, index)
+      :interrupted => false
     }
   }
 
@@ -108,6 +113,20 @@ pub spec fn needs_larger_tanks(request: Request, index: Int) -> Bool {
   neighborhood = request.neighborhoods[index]
   neighborhood.requested_liters + neighborhood.shortfall_liters > 0
     and neighborhood.capacity_liters < request.load_liters
+}
+
+// Whether a neighborhood that timed out is worse served than `index`, when each has `loads`.
+pub spec fn is_behind_a_timeout(
+  request: Request,
+  stops: [Stop],
+  loads: [Loads],
+  index: Int,
+) -> Bool {
+  require stops.size == loads.size == request.neighborhoods.size, 0 <= index < loads.size
+
+  any other in 0..loads.size {
+    stops[other] is :timed_out and goes_first(request, other, loads[other], index, loads[index])
+  }
 }
 
 // Whether a check is reason enough to give up on its set: it was refused, or has timed out twice.
@@ -143,7 +162,7 @@ pub spec fn next_load_got(
 
 pub fn Allocation.new(take request: Request, on_timeout: OnTimeout) -> Allocation {
   claim result.request == request and result.on_timeout == on_timeout and result.checks.is_empty()
-  claim not result.is_halted and not result.is_confirmed
+  claim not result.is_confirmed
 
   load_liters = request.load_liters
   ceilings = request.neighborhoods.map(each => most_loads(each, load_liters))
@@ -157,13 +176,11 @@ pub fn Allocation.new(take request: Request, on_timeout: OnTimeout) -> Allocatio
 }
 
 // Whether there are no more increases to try.
-pub fn Allocation.is_settled(self) -> Bool { @is_halted or @loads == @ceilings }
+pub fn Allocation.is_settled(self) -> Bool { @loads == @ceilings }
 
 // Whether these loads may be put to the planner: they keep all that's confirmed, and add fairly.
 pub spec fn Allocation.may_become(self, loads: [Loads]) -> Bool {
-  is_fair(@request, @ceilings, loads)
-    and is_within(@loads, loads)
-    and (not @is_halted or loads == @loads)
+  is_fair(@request, @ceilings, loads) and is_within(@loads, loads)
 }
 
 pub spec fn Allocation.added_by(self, loads: [Loads]) -> Int { loads.sum() - @loads.sum() }
@@ -183,7 +200,7 @@ pub fn Allocation.record(edit self, check: Check) {
   claim @checks == old @checks + [check]
   claim @loads == if check.verdict is :deliverable { check.loads } else { old @loads }
   claim @is_confirmed == (old @is_confirmed or check.verdict is :deliverable)
-  claim @request == old @request and @ceilings == old @ceilings and @is_halted == old @is_halted
+  claim @request == old @request and @ceilings == old @ceilings
 
   @checks = proof_only(@checks + [check])
   if check.verdict is :deliverable {
@@ -223,7 +240,7 @@ pub fn Allocation.stop_at(edit self, check: Check) -> Bool {
     is_within(@ceilings, old @ceilings) and not is_within(check.loads, @ceilings)
   }
 
-  claim if not result { @ceilings == old @ceilings and @is_halted == old @is_halted }
+  claim if not result { @ceilings == old @ceilings }
 
   index = @single_increase(check.loads) else return false
   @ceilings[index] = @loads[index]
@@ -231,17 +248,29 @@ pub fn Allocation.stop_at(edit self, check: Check) -> Bool {
     @stops[index] = :refused
   } else {
     @stops[index] = :timed_out
-    if @on_timeout is :halt { @is_halted = true }
+    if @on_timeout is :halt { hold_back(@request, @loads, edit @ceilings, edit @stops) }
   }
 
   true
 }
 
+// Lowers the ceilings so that only those below the lifeline get more, and only until they reach it.
+fn hold_back(request: Request, loads: [Loads], edit ceilings: List<Loads>, edit stops: List<Stop>) {
+  proved require fits(request, ceilings, loads) and stops.size == loads.size
+
+  for index in 0..loads.size {
+    needed = request.loads_to_lifeline(index, loads[index])
+    if needed < ceilings[index] - loads[index] {
+      ceilings[index] = loads[index] + needed
+      stops[index] = :held_back
+    }
+  }
+}
+
 fn Allocation.stop(self, index: Size) -> Stop {
   proved require index < @loads.size
 
-  if @loads[index] == @ceilings[index] { return @stops[index] }
-  if @is_halted { :held_back } else { :interrupted }
+  if @loads[index] == @ceilings[index] { @stops[index] } else { :interrupted }
 }
 
 // The plan so far, or none if the planner hasn't confirmed anything.

@@ -54,3 +54,23 @@ test "a timeout isn't a refusal, and holds back those who are behind it in line"
   expect allocation.stop_at(timeout)
   expect allocation.plan()?.stops == [:request_met, :timed_out, :held_back]
 }
+
+test "after a timeout, those below the lifeline are only held back once they've reached it" {
+  town = [
+    dry(999, 500),
+    dry(999, 500),
+    dry(999, 50),
+    Neighborhood { ..dry(999, 500), stored_liters: 100 },
+  ]
+  var allocation = Allocation(Request(50, town, lifeline: 1), :halt)
+  timeout = Check { loads: [1, 0, 0, 0], verdict: :timed_out }
+  allocation.record(timeout)
+  allocation.record(timeout)
+  expect allocation.stop_at(timeout)
+  expect allocation.ceilings == [0, 2, 1, 0]
+
+  allocation.record(Check { loads: [0, 1, 0, 0], verdict: :deliverable })
+  expect allocation.plan()?.stops == [:timed_out, :interrupted, :interrupted, :held_back]
+  allocation.record(Check { loads: [0, 2, 1, 0], verdict: :deliverable })
+  expect allocation.plan()?.stops == [:timed_out, :held_back, :request_met, :held_back]
+}

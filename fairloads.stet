@@ -11,10 +11,12 @@
 must only panic explicitly
 
 import ./allocation {
-  Allocation, Check, OnTimeout, Plan, Verdict, covers_request, needs_larger_tanks, next_load_got,
+  Allocation, Check, OnTimeout, Plan, Verdict, covers_request, is_behind_a_timeout,
+  needs_larger_tanks, next_load_got,
 }
 import ./order {
-  fair_sets_nest, has_room_for, is_below_lifeline, is_fair, is_within, nobody_passed, raise,
+  fair_sets_nest, has_room_for, is_below_lifeline, is_fair, is_within, nobody_passed,
+  only_lifelines_passed, raise,
 }
 import ./request {
   BadRequest, Loads, Neighborhood, Request, is_first_repeat, lifeline_fits, most_loads,
@@ -151,9 +153,7 @@ export fn Search.proposal(self) -> List<Loads>? {
   }
 
   // The set with no loads is only proposed once there's no load left to try.
-  claim if result is some(loads) and loads.sum() == 0 {
-    @allocation.is_halted or @allocation.ceilings == loads
-  }
+  claim if result is some(loads) and loads.sum() == 0 { @allocation.ceilings == loads }
 
   @proposed
 }
@@ -280,7 +280,7 @@ export fn Search.plan(self) -> Plan? {
   }
 
   // Each stop is true, and nobody who could have taken another load was passed, unless its check
-  // timed out twice and the caller chose to pass over those.
+  // timed out twice. Then only those below the lifeline pass it, or all if the caller chose that.
   claim if result is some(plan) {
     plan.stops.size == plan.loads.size and every index, loads in plan.loads {
       match plan.stops[index] {
@@ -288,9 +288,11 @@ export fn Search.plan(self) -> Plan? {
         :storage_full | :tanks_too_small => not has_room_for(request, index, loads + 1)
         :refused => next_load_got(:undeliverable, request, checks, plan.loads, index)
         :timed_out => next_load_got(:timed_out, request, checks, plan.loads, index)
-          and if halts { nobody_passed(request, plan.loads, index, loads) }
-        :held_back =>
-          halts and plan.stops.has(:timed_out) and nobody_passed(request, plan.loads, index, loads)
+          and if halts { only_lifelines_passed(request, plan.loads, index, loads) }
+        :held_back => halts
+          and is_behind_a_timeout(request, plan.stops, plan.loads, index)
+          and not is_below_lifeline(request, index, loads)
+          and nobody_passed(request, plan.loads, index, loads)
         :interrupted => @proposed is not none and nobody_passed(request, plan.loads, index, loads)
       }
     }

@@ -176,6 +176,21 @@ test "batches grow again after a timeout" {
   expect outcome.checks.size <= usual.checks.size + 2 * 13
 }
 
+test "after a timeout, the loads up to the lifeline are still tried in batches" {
+  city = List.filled(50, dry(100, 5_000))
+  outcome = run(city, loads => if loads[0] > 0 { :timed_out } else { :deliverable }, lifeline: 10)
+  expect outcome.plan?.loads == [Loads(0)] + List.filled(49, Loads(100))
+  expect outcome.checks.size <= 25
+}
+
+test "if every load times out, each one below the lifeline is tried twice, and no other is" {
+  town = [Neighborhood { ..dry(10, 50), stored_liters: 10 }, dry(10, 50), dry(10, 50)]
+  outcome = run(town, loads => if loads.sum() > 0 { :timed_out } else { :deliverable }, lifeline: 1)
+  expect outcome.plan?.stops == [:held_back, :timed_out, :timed_out]
+  expect outcome.checks.last_items(5).map(check => check.loads)
+    == [[0, 1, 0], [0, 1, 0], [0, 0, 1], [0, 0, 1], [0, 0, 0]]
+}
+
 test "a vast request costs little when the fleet is small" {
   most = Int.max_value()
   vast = Neighborhood { ..dry(most, most), capacity_liters: most }

@@ -51,6 +51,23 @@ pub spec fn nobody_passed(request: Request, loads: [Loads], waiting: Int, has: I
   }
 }
 
+// The same, but for loads that went to a neighborhood that was then below the lifeline.
+pub spec fn only_lifelines_passed(
+  request: Request,
+  loads: [Loads],
+  waiting: Int,
+  has: Int,
+) -> Bool {
+  require loads.size == request.neighborhoods.size, 0 <= waiting < loads.size
+
+  every other in 0..loads.size {
+    if other != waiting and loads[other] > 0 {
+      goes_first(request, other, loads[other] - 1, waiting, has)
+        or is_below_lifeline(request, other, loads[other] - 1)
+    }
+  }
+}
+
 // Whether no neighborhood that can still take a load has been passed.
 pub spec fn is_fair(request: Request, ceilings: [Loads], loads: [Loads]) -> Bool {
   fits(request, ceilings, loads) and every index in 0..loads.size {

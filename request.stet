@@ -185,3 +185,11 @@ pub fn Request.lifeline_gap(self, index: Size, loads: Loads) -> Int {
   neighborhood = @neighborhoods[index]
   max(@lifeline * neighborhood.residents - (neighborhood.stored_liters + loads * @load_liters), 0)
 }
+
+// The fewest further loads that would close that gap.
+pub fn Request.loads_to_lifeline(self, index: Size, loads: Loads) -> Loads {
+  proved require index < @neighborhoods.size
+  require loads <= storable_loads(@neighborhoods[index], @load_liters)
+
+  @lifeline_gap(index, loads).ceil_div(@load_liters)
+}

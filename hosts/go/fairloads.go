@@ -22,7 +22,7 @@ type Request struct {
 	CheckTimeout time.Duration
 	// PassOverTimeouts lets the others go on when the check of the worst-served neighborhood's next
 	// load times out twice. That keeps tankers busy, but they may get loads that it could have had.
-	// Without this, no more loads are added.
+	// Without this, only the others that are below the lifeline go on, until they reach it.
 	PassOverTimeouts bool
 	// LifelineLitersPerResident is the lifeline. A neighborhood is below it while its stored water
 	// and its loads come to less than this times its residents. Zero means no lifeline.
@@ -109,6 +109,7 @@ const (
 	// TimedOut means that the check of its next load timed out. That load may be deliverable.
 	TimedOut Stop = "check timed out"
 	// HeldBack means that its turn never came, as a worse-served neighborhood's check timed out.
+	// It isn't below the lifeline.
 	HeldBack Stop = "held back by another's timeout"
 	// Interrupted means that Allocate ended early, with an error.
 	Interrupted Stop = "interrupted"

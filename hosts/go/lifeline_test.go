@@ -164,3 +164,35 @@ func TestADryNewcomerToALongShortageIsServedOnItsFirstDay(t *testing.T) {
 		}
 	}
 }
+
+func TestAfterATimeoutOnlyThoseBelowTheLifelineGoOn(t *testing.T) {
+	request := withLifeline(20, oldWard, newWard, wardJ)
+	j := Share{"J", 2, HeldBack, 18000, 0}
+	plan, err := Allocate(t.Context(), request, unless(1, Unknown, fleet(99)))
+	expectPlan(t, plan, err, Plan{{"Old", 0, HeldBack, 936000, 0}, {"New", 0, TimedOut, 36000, 18000}, j})
+
+	plan, err = Allocate(t.Context(), request, unless(0, Unknown, fleet(99)))
+	expectPlan(t, plan, err, Plan{{"Old", 0, TimedOut, 936000, 0}, {"New", 2, HeldBack, 18000, 0}, j})
+}
+
+func TestAFurtherRefusalOrTimeoutStopsOnlyItsOwnNeighborhood(t *testing.T) {
+	request := withLifeline(20, oldWard, newWard, wardJ, Neighborhood{"L", 900, 90000, 2000, 36000, 0})
+	for verdict, stop := range map[Verdict]Stop{Undeliverable: Refused, Unknown: TimedOut} {
+		plan, err := Allocate(t.Context(), request, unless(1, Unknown, unless(2, verdict, fleet(99))))
+		expectPlan(t, plan, err, Plan{
+			{"Old", 0, HeldBack, 936000, 0},
+			{"New", 0, TimedOut, 36000, 18000},
+			{"J", 0, stop, 36000, 17000},
+			{"L", 2, HeldBack, 18000, 0},
+		})
+	}
+}
+
+func TestOneThatAlwaysTimesOutLeavesNoOtherDry(t *testing.T) {
+	ward := Neighborhood{"", 900, 90000, 0, 36000, 0}
+	request := withLifeline(20, slices.Repeat([]Neighborhood{ward}, 200)...)
+	plan, err := Allocate(t.Context(), request, unless(7, Unknown, fleet(1200)))
+	want := slices.Repeat(Plan{{"", 2, HeldBack, 18000, 0}}, 200)
+	want[7] = Share{"", 0, TimedOut, 36000, 18000}
+	expectPlan(t, plan, err, want)
+}

@@ -12,28 +12,30 @@ import (
 	. "fairloads"
 )
 
-// modelPlan is the spec, read plainly, for a fleet that can make this many trips. It hands out one
-// load at a time, and shares no code with the library.
-func modelPlan(request Request, trips int64) Plan {
+// modelPlan is the spec, read plainly, for a planner that would repeat its answers. It asks about
+// one load at a time, and shares no code with the library.
+func modelPlan(request Request, planner Planner) Plan {
 	tanks := slices.Clone(request.Neighborhoods)
 	plan := Plan{}
 	for _, n := range tanks {
 		plan = append(plan, Share{Name: n.Name, ShortfallLiters: n.RequestedLiters + n.ShortfallLiters})
 	}
-	for ; ; trips-- {
+	for isHalted := false; ; {
 		var worst int
 		var least []*big.Rat
 		for i, n := range tanks {
 			plan[i].LifelineGapLiters = max(request.LifelineLitersPerResident*n.Residents-n.StoredLiters, 0)
 			switch {
+			case plan[i].Stop != "": // It has already been stopped.
 			case plan[i].ShortfallLiters == 0:
 				plan[i].Stop = RequestMet
 			case n.CapacityLiters < request.LoadLiters:
 				plan[i].Stop = TanksTooSmall
 			case n.CapacityLiters-n.StoredLiters < request.LoadLiters:
 				plan[i].Stop = StorageFull
+			case isHalted && plan[i].LifelineGapLiters == 0:
+				plan[i].Stop = HeldBack
 			default:
-				plan[i].Stop = Refused
 				perResident := func(liters int64) *big.Rat { return big.NewRat(liters, n.Residents) }
 				rank := []*big.Rat{big.NewRat(1, 1), perResident(n.StoredLiters - n.ShortfallLiters)}
 				if plan[i].LifelineGapLiters > 0 {
@@ -44,12 +46,23 @@ func modelPlan(request Request, trips int64) Plan {
 				}
 			}
 		}
-		if least == nil || trips == 0 {
+		if least == nil {
 			return plan
 		}
-		tanks[worst].StoredLiters += request.LoadLiters
-		plan[worst].Loads++
-		plan[worst].ShortfallLiters = max(plan[worst].ShortfallLiters-request.LoadLiters, 0)
+
+		loads := plan.Loads()
+		loads[worst]++
+		switch verdict, _ := planner(context.Background(), loads); verdict {
+		case Undeliverable:
+			plan[worst].Stop = Refused
+		case Unknown:
+			plan[worst].Stop = TimedOut
+			isHalted = !request.PassOverTimeouts
+		case Deliverable:
+			tanks[worst].StoredLiters += request.LoadLiters
+			plan[worst].Loads++
+			plan[worst].ShortfallLiters = max(plan[worst].ShortfallLiters-request.LoadLiters, 0)
+		}
 	}
 }
 
@@ -92,10 +105,42 @@ func TestPlansAreAPlainModelsForFiguresOfEverySize(t *testing.T) {
 			for _, lifeline := range []int64{0, closeLifeline(random, request)} {
 				request.LifelineLitersPerResident = lifeline
 				plan, err := Allocate(t.Context(), request, fleet(trips))
-				if want := modelPlan(request, trips); err != nil || !slices.Equal(plan, want) {
+				if want := modelPlan(request, fleet(trips)); err != nil || !slices.Equal(plan, want) {
 					t.Fatalf("%d trips for %+v: got %v and error %v, want %v", trips, request, plan, err, want)
 				}
 			}
+		}
+	}
+}
+
+// hardRoads is a fleet that can only take a few loads to some neighborhoods. For each of those, a
+// set with more is either refused or times out.
+func hardRoads(random *rand.Rand, size int) Planner {
+	most, past := make([]int64, size), make([]Verdict, size)
+	for i := range size {
+		most[i], past[i] = random.Int64N(5), []Verdict{Undeliverable, Unknown, Unknown}[random.IntN(3)]
+	}
+	tankers := fleet(random.Int64N(15))
+	return func(ctx context.Context, loads []int64) (Verdict, error) {
+		for i := range loads {
+			if loads[i] > most[i] {
+				return past[i], nil
+			}
+		}
+		return tankers(ctx, loads)
+	}
+}
+
+func TestPlansAreAPlainModelsWhenSomeChecksTimeOut(t *testing.T) {
+	random := rand.New(rand.NewPCG(1, 2))
+	for round := range 20_000 {
+		request := closeTown(random, 1+random.IntN(60))
+		request.LifelineLitersPerResident = closeLifeline(random, request)
+		request.PassOverTimeouts = random.IntN(4) == 0
+		planner := hardRoads(random, len(request.Neighborhoods))
+		plan, err := Allocate(t.Context(), request, planner)
+		if want := modelPlan(request, planner); err != nil || !slices.Equal(plan, want) {
+			t.Fatalf("round %d, %+v: got %v and error %v, want %v", round, request, plan, err, want)
 		}
 	}
 }
