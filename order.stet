@@ -121,8 +121,11 @@ fn Level.is_below(self, other: Level) -> Bool {
   if @is_below_lifeline != other.is_below_lifeline { return @is_below_lifeline }
   left = i128(@liters) * i128(other.residents)
   right = i128(other.liters) * i128(@residents)
-  if left != right or not @is_below_lifeline { return left < right }
-  i128(@shortfall_liters) * i128(other.residents) > i128(other.shortfall_liters) * i128(@residents)
+  if left > right { return false }
+  left < right
+    or (@is_below_lifeline
+      and i128(@shortfall_liters) * i128(other.residents)
+        > i128(other.shortfall_liters) * i128(@residents))
 }
 
 fn level(request: Request, index: Size, loads: Loads) -> Level {
@@ -151,7 +154,7 @@ pub fn next_in_line(request: Request, ceilings: [Loads], loads: [Loads]) -> Size
     }
   }
 
-  var next: Size? = none
+  var next: Size? = none, least: Level? = none
   for index in 0..loads.size {
     invariant (next is none) == every done in 0..index { loads[done] == ceilings[done] }
     invariant if next is some(best) {
@@ -162,10 +165,17 @@ pub fn next_in_line(request: Request, ceilings: [Loads], loads: [Loads]) -> Size
       }
     }
 
+    invariant if next is some(best) {
+      least == level(request, best, loads[best])
+    } else {
+      least is none
+    }
+
     if loads[index] == ceilings[index] { continue }
     candidate = level(request, index, loads[index])
-    if next is some(best) and not candidate.is_below(level(request, best, loads[best])) { continue }
+    if least is some(lowest) and not candidate.is_below(lowest) { continue }
     next = index
+    least = candidate
   }
 
   next
