@@ -4,8 +4,8 @@
 must only panic explicitly
 
 import ./order {
-  fits, goes_first, has_room_for, is_below_lifeline, is_fair, is_within, nobody_passed,
-  only_lifelines_passed,
+  fewer_loads_pass_nobody, stays_ahead, fits, goes_first, has_room_for, is_below_lifeline, is_fair,
+  is_within, nobody_passed, only_lifelines_passed,
 }
 import ./request { Loads, Request, most_loads, shortfall_after, storable_loads, wanted_loads }
 
@@ -251,14 +251,101 @@ pub fn Allocation.stop_at(edit self, check: Check) -> Bool {
     if @on_timeout is :halt { hold_back(@request, @loads, edit @ceilings, edit @stops) }
   }
 
+  prove is_within(@ceilings, old @ceilings)
+  prove every each in 0..@loads.size {
+    if nobody_passed(@request, old @ceilings, each, @ceilings[each]) {
+      nobody_passed(@request, @ceilings, each, @ceilings[each])
+    }
+  } by {
+    fewer_loads_pass_nobody(@request, @ceilings, old @ceilings, each, @ceilings[each])
+  }
+
+  prove every each in 0..@loads.size {
+    if only_lifelines_passed(@request, old @ceilings, each, @ceilings[each]) {
+      only_lifelines_passed(@request, @ceilings, each, @ceilings[each])
+    }
+  } by {
+    fewer_loads_pass_nobody(@request, @ceilings, old @ceilings, each, @ceilings[each])
+  }
+
+  prove every each in 0..@loads.size {
+    if each != index and @loads[each] < old @ceilings[each] {
+      goes_first(@request, index, @loads[index], each, @ceilings[each])
+    }
+  } by {
+    stays_ahead(@request, index, @loads[index], each, @loads[each], @loads[index], @ceilings[each])
+  }
+
+  prove every each in 0..@loads.size {
+    if each != index and @ceilings[each] < old @ceilings[each] {
+      nobody_passed(@request, @ceilings, each, @ceilings[each])
+    }
+  } by {
+    prove every other in 0..@loads.size {
+      if goes_first(@request, other, @loads[other] - 1, each, @loads[each]) {
+        goes_first(@request, other, @loads[other] - 1, each, @ceilings[each])
+      }
+    } by {
+      stays_ahead(
+        @request,
+        other,
+        @loads[other] - 1,
+        each,
+        @loads[each],
+        @loads[other] - 1,
+        @ceilings[each],
+      )
+    }
+  }
+
+  prove if @stops[index] is :timed_out and @on_timeout is :halt {
+    only_lifelines_passed(@request, @ceilings, index, @ceilings[index])
+  }
+
+  prove every each in 0..@loads.size {
+    if @stops[each] is :held_back { is_behind_a_timeout(@request, @stops, @ceilings, each) }
+  }
+
   true
+}
+
+// Whether a ceiling that was `before` allows no load past the lifeline, and was lowered no further.
+spec fn is_held_to_lifeline(
+  request: Request,
+  index: Int,
+  loads: Int,
+  before: Int,
+  ceiling: Int,
+) -> Bool {
+  require 0 <= index < request.neighborhoods.size
+
+  loads <= ceiling <= before
+    and (ceiling == loads or is_below_lifeline(request, index, ceiling - 1))
+    and (ceiling == before or not is_below_lifeline(request, index, ceiling))
 }
 
 // Lowers the ceilings so that only those below the lifeline get more, and only until they reach it.
 fn hold_back(request: Request, loads: [Loads], edit ceilings: List<Loads>, edit stops: List<Stop>) {
   proved require fits(request, ceilings, loads) and stops.size == loads.size
+  claim ceilings.size == loads.size and stops.size == loads.size
+  claim every index in 0..loads.size {
+    is_held_to_lifeline(request, index, loads[index], old ceilings[index], ceilings[index])
+      and stops[index]
+        == if ceilings[index] < old ceilings[index] { :held_back } else { old stops[index] }
+  }
 
   for index in 0..loads.size {
+    invariant ceilings.size == loads.size and stops.size == loads.size
+    invariant every later in index..loads.size {
+      ceilings[later] == old ceilings[later] and stops[later] == old stops[later]
+    }
+
+    invariant every done in 0..index {
+      is_held_to_lifeline(request, done, loads[done], old ceilings[done], ceilings[done])
+        and stops[done]
+          == if ceilings[done] < old ceilings[done] { :held_back } else { old stops[done] }
+    }
+
     needed = request.loads_to_lifeline(index, loads[index])
     if needed < ceilings[index] - loads[index] {
       ceilings[index] = loads[index] + needed

@@ -15,8 +15,8 @@ import ./allocation {
   needs_larger_tanks, next_load_got,
 }
 import ./order {
-  fair_sets_nest, has_room_for, is_below_lifeline, is_fair, is_within, nobody_passed,
-  only_lifelines_passed, raise,
+  fair_sets_nest, fewer_loads_pass_nobody, has_room_for, is_below_lifeline, is_fair, is_within,
+  nobody_passed, only_lifelines_passed, raise,
 }
 import ./request {
   BadRequest, Loads, Neighborhood, Request, is_first_repeat, lifeline_fits, most_loads,
@@ -366,6 +366,17 @@ export fn Search.plan(self) -> Plan? {
       in_tanks = neighborhood.stored_liters + loads * request.load_liters
       plan.gap_liters[index] == max(request.lifeline * neighborhood.residents - in_tanks, 0)
     }
+  }
+
+  prove every index, ceiling in @allocation.ceilings {
+    (if nobody_passed(request, @allocation.ceilings, index, ceiling) {
+      nobody_passed(request, @allocation.loads, index, ceiling)
+    })
+      and if only_lifelines_passed(request, @allocation.ceilings, index, ceiling) {
+        only_lifelines_passed(request, @allocation.loads, index, ceiling)
+      }
+  } by {
+    fewer_loads_pass_nobody(request, @allocation.loads, @allocation.ceilings, index, ceiling)
   }
 
   @allocation.plan()

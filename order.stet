@@ -96,6 +96,69 @@ pub spec fn has_room_for(request: Request, index: Int, loads: Int) -> Bool {
   neighborhood.stored_liters + loads * request.load_liters <= neighborhood.capacity_liters
 }
 
+// A load never moves a neighborhood up the line, even as it crosses the lifeline.
+pub proof fn stays_ahead(
+  request: Request,
+  a: Int,
+  a_loads: Int,
+  b: Int,
+  b_loads: Int,
+  fewer: Int,
+  more: Int,
+) {
+  require 0 <= a < request.neighborhoods.size, 0 <= b < request.neighborhoods.size
+  claim if goes_first(request, a, a_loads, b, b_loads) and fewer <= a_loads and more >= b_loads {
+    goes_first(request, a, fewer, b, more)
+  }
+}
+
+// Taking loads away from the others passes nobody who wasn't passed before.
+pub proof fn fewer_loads_pass_nobody(
+  request: Request,
+  fewer: [Loads],
+  loads: [Loads],
+  waiting: Int,
+  has: Int,
+) {
+  require loads.size == request.neighborhoods.size,
+    0 <= waiting < loads.size,
+    is_within(fewer, loads)
+  claim if nobody_passed(request, loads, waiting, has) {
+    nobody_passed(request, fewer, waiting, has)
+  }
+
+  claim if only_lifelines_passed(request, loads, waiting, has) {
+    only_lifelines_passed(request, fewer, waiting, has)
+  }
+
+  prove every other in 0..loads.size {
+    if goes_first(request, other, loads[other] - 1, waiting, has) {
+      goes_first(request, other, fewer[other] - 1, waiting, has)
+    }
+  } by {
+    stays_ahead(request, other, loads[other] - 1, waiting, has, fewer[other] - 1, has)
+  }
+}
+
+proof fn order_is_transitive(
+  request: Request,
+  a: Int,
+  a_loads: Int,
+  b: Int,
+  b_loads: Int,
+  c: Int,
+  c_loads: Int,
+) {
+  spec size = request.neighborhoods.size
+
+  require 0 <= a < size, 0 <= b < size, 0 <= c < size
+
+  claim if goes_first(request, a, a_loads, b, b_loads)
+      and goes_first(request, b, b_loads, c, c_loads) {
+    goes_first(request, a, a_loads, c, c_loads)
+  }
+}
+
 // Of two fair sets, the larger has every load of the smaller.
 pub proof fn fair_sets_nest(request: Request, ceilings: [Loads], a: [Loads], b: [Loads]) {
   spec are_fair = is_fair(request, ceilings, a) and is_fair(request, ceilings, b)
@@ -173,7 +236,22 @@ pub fn next_in_line(request: Request, ceilings: [Loads], loads: [Loads]) -> Size
 
     if loads[index] == ceilings[index] { continue }
     candidate = level(request, index, loads[index])
+    prove if next is some(best) and least is some(lowest) {
+      candidate.is_below(lowest) == goes_first(request, index, loads[index], best, loads[best])
+        and candidate.is_below(lowest)
+          != goes_first(request, best, loads[best], index, loads[index])
+    }
+
     if least is some(lowest) and not candidate.is_below(lowest) { continue }
+    spec ahead = next else index
+    prove every done in 0..index {
+      if goes_first(request, ahead, loads[ahead], done, loads[done]) {
+        goes_first(request, index, loads[index], done, loads[done])
+      }
+    } by {
+      order_is_transitive(request, index, loads[index], ahead, loads[ahead], done, loads[done])
+    }
+
     next = index
     least = candidate
   }
