@@ -130,33 +130,6 @@ pub proof fn fewer_loads_pass_nobody(
   claim if only_lifelines_passed(request, loads, waiting, has) {
     only_lifelines_passed(request, fewer, waiting, has)
   }
-
-  prove every other in 0..loads.size {
-    if goes_first(request, other, loads[other] - 1, waiting, has) {
-      goes_first(request, other, fewer[other] - 1, waiting, has)
-    }
-  } by {
-    stays_ahead(request, other, loads[other] - 1, waiting, has, fewer[other] - 1, has)
-  }
-}
-
-proof fn order_is_transitive(
-  request: Request,
-  a: Int,
-  a_loads: Int,
-  b: Int,
-  b_loads: Int,
-  c: Int,
-  c_loads: Int,
-) {
-  spec size = request.neighborhoods.size
-
-  require 0 <= a < size, 0 <= b < size, 0 <= c < size
-
-  claim if goes_first(request, a, a_loads, b, b_loads)
-      and goes_first(request, b, b_loads, c, c_loads) {
-    goes_first(request, a, a_loads, c, c_loads)
-  }
 }
 
 // Of two fair sets, the larger has every load of the smaller.
@@ -243,14 +216,6 @@ pub fn next_in_line(request: Request, ceilings: [Loads], loads: [Loads]) -> Size
     }
 
     if least is some(lowest) and not candidate.is_below(lowest) { continue }
-    spec ahead = next else index
-    prove every done in 0..index {
-      if goes_first(request, ahead, loads[ahead], done, loads[done]) {
-        goes_first(request, index, loads[index], done, loads[done])
-      }
-    } by {
-      order_is_transitive(request, index, loads[index], ahead, loads[ahead], done, loads[done])
-    }
 
     next = index
     least = candidate
