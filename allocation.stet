@@ -4,7 +4,7 @@
 must only panic explicitly
 
 import ./order {
-  fewer_loads_pass_nobody, stays_ahead, fits, goes_first, has_room_for, is_below_lifeline, is_fair,
+  fewer_loads_pass_nobody, stays_behind, fits, goes_first, has_room_for, is_below_lifeline, is_fair,
   is_within, nobody_passed, only_lifelines_passed,
 }
 import ./request { Loads, Request, most_loads, shortfall_after, storable_loads, wanted_loads }
@@ -251,59 +251,25 @@ pub fn Allocation.stop_at(edit self, check: Check) -> Bool {
     if @on_timeout is :halt { hold_back(@request, @loads, edit @ceilings, edit @stops) }
   }
 
-  prove is_within(@ceilings, old @ceilings)
-  prove every each in 0..@loads.size {
-    if nobody_passed(@request, old @ceilings, each, @ceilings[each]) {
-      nobody_passed(@request, @ceilings, each, @ceilings[each])
-    }
-  } by {
-    fewer_loads_pass_nobody(@request, @ceilings, old @ceilings, each, @ceilings[each])
-  }
+  proof fewer_loads_pass_nobody(@request, @ceilings, old @ceilings)
 
-  prove every each in 0..@loads.size {
-    if only_lifelines_passed(@request, old @ceilings, each, @ceilings[each]) {
-      only_lifelines_passed(@request, @ceilings, each, @ceilings[each])
+  // Those that were just held back had been waiting behind this load, and all that came before it.
+  prove every other in 0..@loads.size {
+    if other != index and @ceilings[other] < old @ceilings[other] {
+      nobody_passed(@request, check.loads, other, @ceilings[other])
+        and goes_first(@request, index, @loads[index], other, @ceilings[other])
+        and nobody_passed(@request, @ceilings, other, @ceilings[other])
     }
   } by {
-    fewer_loads_pass_nobody(@request, @ceilings, old @ceilings, each, @ceilings[each])
-  }
-
-  prove every each in 0..@loads.size {
-    if each != index and @loads[each] < old @ceilings[each] {
-      goes_first(@request, index, @loads[index], each, @ceilings[each])
-    }
-  } by {
-    stays_ahead(@request, index, @loads[index], each, @loads[each], @loads[index], @ceilings[each])
-  }
-
-  prove every each in 0..@loads.size {
-    if each != index and @ceilings[each] < old @ceilings[each] {
-      nobody_passed(@request, @ceilings, each, @ceilings[each])
-    }
-  } by {
-    prove every other in 0..@loads.size {
-      if goes_first(@request, other, @loads[other] - 1, each, @loads[each]) {
-        goes_first(@request, other, @loads[other] - 1, each, @ceilings[each])
-      }
-    } by {
-      stays_ahead(
-        @request,
-        other,
-        @loads[other] - 1,
-        each,
-        @loads[each],
-        @loads[other] - 1,
-        @ceilings[each],
-      )
-    }
+    stays_behind(@request, check.loads, other, @loads[other], @ceilings[other])
   }
 
   prove if @stops[index] is :timed_out and @on_timeout is :halt {
     only_lifelines_passed(@request, @ceilings, index, @ceilings[index])
   }
 
-  prove every each in 0..@loads.size {
-    if @stops[each] is :held_back { is_behind_a_timeout(@request, @stops, @ceilings, each) }
+  prove every other in 0..@loads.size {
+    if @stops[other] is :held_back { is_behind_a_timeout(@request, @stops, @ceilings, other) }
   }
 
   true

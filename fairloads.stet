@@ -368,17 +368,7 @@ export fn Search.plan(self) -> Plan? {
     }
   }
 
-  prove every index, ceiling in @allocation.ceilings {
-    (if nobody_passed(request, @allocation.ceilings, index, ceiling) {
-      nobody_passed(request, @allocation.loads, index, ceiling)
-    })
-      and if only_lifelines_passed(request, @allocation.ceilings, index, ceiling) {
-        only_lifelines_passed(request, @allocation.loads, index, ceiling)
-      }
-  } by {
-    fewer_loads_pass_nobody(request, @allocation.loads, @allocation.ceilings, index, ceiling)
-  }
-
+  proof fewer_loads_pass_nobody(request, @allocation.loads, @allocation.ceilings)
   @allocation.plan()
 }
 

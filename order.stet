@@ -96,39 +96,26 @@ pub spec fn has_room_for(request: Request, index: Int, loads: Int) -> Bool {
   neighborhood.stored_liters + loads * request.load_liters <= neighborhood.capacity_liters
 }
 
-// A load never moves a neighborhood up the line, even as it crosses the lifeline.
-pub proof fn stays_ahead(
-  request: Request,
-  a: Int,
-  a_loads: Int,
-  b: Int,
-  b_loads: Int,
-  fewer: Int,
-  more: Int,
-) {
-  require 0 <= a < request.neighborhoods.size, 0 <= b < request.neighborhoods.size
-  claim if goes_first(request, a, a_loads, b, b_loads) and fewer <= a_loads and more >= b_loads {
-    goes_first(request, a, fewer, b, more)
+// A load never moves a neighborhood up the line, even as it crosses the lifeline. So whoever is
+// ahead of it when it has `has` loads is still ahead when it has `more`.
+pub proof fn stays_behind(request: Request, loads: [Loads], waiting: Int, has: Int, more: Int) {
+  require loads.size == request.neighborhoods.size, 0 <= waiting < loads.size
+  claim if has <= more and nobody_passed(request, loads, waiting, has) {
+    nobody_passed(request, loads, waiting, more)
   }
 }
 
 // Taking loads away from the others passes nobody who wasn't passed before.
-pub proof fn fewer_loads_pass_nobody(
-  request: Request,
-  fewer: [Loads],
-  loads: [Loads],
-  waiting: Int,
-  has: Int,
-) {
-  require loads.size == request.neighborhoods.size,
-    0 <= waiting < loads.size,
-    is_within(fewer, loads)
-  claim if nobody_passed(request, loads, waiting, has) {
-    nobody_passed(request, fewer, waiting, has)
+pub proof fn fewer_loads_pass_nobody(request: Request, fewer: [Loads], loads: [Loads]) {
+  require loads.size == request.neighborhoods.size, is_within(fewer, loads)
+  claim every index, has in loads {
+    if nobody_passed(request, loads, index, has) { nobody_passed(request, fewer, index, has) }
   }
 
-  claim if only_lifelines_passed(request, loads, waiting, has) {
-    only_lifelines_passed(request, fewer, waiting, has)
+  claim every index, has in loads {
+    if only_lifelines_passed(request, loads, index, has) {
+      only_lifelines_passed(request, fewer, index, has)
+    }
   }
 }
 
@@ -216,7 +203,6 @@ pub fn next_in_line(request: Request, ceilings: [Loads], loads: [Loads]) -> Size
     }
 
     if least is some(lowest) and not candidate.is_below(lowest) { continue }
-
     next = index
     least = candidate
   }
