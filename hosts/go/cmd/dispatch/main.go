@@ -16,6 +16,7 @@ import (
 const (
 	loadLiters        = 9000
 	litersPerResident = 25 // What each resident asks for and uses in a day.
+	lifelineLiters    = 20 // What each resident gets before anyone's shortfall is repaid.
 )
 
 func main() {
@@ -42,9 +43,10 @@ func dispatch(ctx context.Context, out io.Writer) error {
 			neighborhoods[i].RequestedLiters = neighborhoods[i].Residents * litersPerResident
 		}
 		request := fairloads.Request{
-			LoadLiters:    loadLiters,
-			Neighborhoods: neighborhoods,
-			CheckTimeout:  10 * time.Second,
+			LoadLiters:                loadLiters,
+			Neighborhoods:             neighborhoods,
+			CheckTimeout:              10 * time.Second,
+			LifelineLitersPerResident: lifelineLiters,
 		}
 		plan, err := fairloads.Allocate(ctx, request, planner.check)
 		if err != nil {
@@ -66,9 +68,10 @@ func dispatch(ctx context.Context, out io.Writer) error {
 
 func printPlan(out io.Writer, day int, plan fairloads.Plan) error {
 	table := tabwriter.NewWriter(out, 0, 0, 2, ' ', 0)
-	fmt.Fprintf(table, "Day %d\tLoads\tShortfall\tWhy no more\n", day)
+	fmt.Fprintf(table, "Day %d\tLoads\tShortfall\tLifeline gap\tWhy no more\n", day)
 	for _, share := range plan {
-		fmt.Fprintf(table, "%s\t%5d\t%7d L\t%s\n", share.Name, share.Loads, share.ShortfallLiters, share.Stop)
+		fmt.Fprintf(table, "%s\t%5d\t%7d L\t%10d L\t%s\n",
+			share.Name, share.Loads, share.ShortfallLiters, share.LifelineGapLiters, share.Stop)
 	}
 	fmt.Fprintln(table)
 	return table.Flush()
