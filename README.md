@@ -3,7 +3,8 @@
 A Go library for when there are more requests than tankers. It gives each load to the neighborhood
 with the least water per resident, and asks your route planner which sets of loads can really be
 delivered. You get whole loads for each neighborhood, what stopped it from having more, and the
-shortfall to carry forward. The rules are written in Stet, and the Go package is in hosts/go.
+shortfall to carry forward. Set a lifeline, and everyone is brought up to it before old shortfalls
+are repaid. The rules are written in Stet, and the Go package is in hosts/go.
 
 ## Build it and try it
 You need Stet, Go 1.24 or later, and a C compiler.
@@ -39,8 +40,9 @@ func planner(ctx context.Context, loads []int64) (fairloads.Verdict, error) {
 
 func main() {
 	plan, err := fairloads.Allocate(context.Background(), fairloads.Request{
-		LoadLiters:   9000,
-		CheckTimeout: 30 * time.Second,
+		LoadLiters:                9000,
+		LifelineLitersPerResident: 20,
+		CheckTimeout:              30 * time.Second,
 		Neighborhoods: []fairloads.Neighborhood{
 			{Name: "Vyasarpadi", Residents: 1800, CapacityLiters: 30000, RequestedLiters: 45000},
 			{Name: "Velachery", Residents: 1000, CapacityLiters: 80000, RequestedLiters: 25000, StoredLiters: 6000},
@@ -48,7 +50,8 @@ func main() {
 	}, planner)
 	if plan == nil {
 		for _, owed := range fairloads.Shortfalls(err) {
-			fmt.Printf("%s: no plan, %d L short\n", owed.Name, owed.ShortfallLiters)
+			fmt.Printf("%s: no plan, %d L short, %d L below the lifeline\n",
+				owed.Name, owed.ShortfallLiters, owed.LifelineGapLiters)
 		}
 		log.Fatal(err)
 	}
@@ -56,23 +59,25 @@ func main() {
 		log.Print("the plan is confirmed, but unfinished: ", err)
 	}
 	for _, share := range plan {
-		fmt.Printf("%s: %d loads, %s, %d L short\n", share.Name, share.Loads, share.Stop, share.ShortfallLiters)
+		fmt.Printf("%s: %d loads, %s, %d L short, %d L below the lifeline\n",
+			share.Name, share.Loads, share.Stop, share.ShortfallLiters, share.LifelineGapLiters)
 	}
 }
 ```
 ```text
-Vyasarpadi: 3 loads, storage full, 18000 L short
-Velachery: 2 loads, refused by the planner, 7000 L short
+Vyasarpadi: 3 loads, storage full, 18000 L short, 9000 L below the lifeline
+Velachery: 2 loads, refused by the planner, 7000 L short, 0 L below the lifeline
 ```
 
 ## How it decides
-- **Order.** The next load goes to whoever has the least (stored + allocated − shortfall) / residents.
+- **Order.** The next load goes to the worst served. That's anyone below the lifeline, if you set
+  one, and then whoever has the least (stored + allocated − shortfall) / residents.
 - **Limits.** A neighborhood gets at most its request plus its shortfall, rounded up to whole loads,
   and only loads that fit in its tanks now. What it doesn't get is its next `ShortfallLiters`.
 - **Requests are trusted,** so work them all out by one standard, such as liters per resident. In a
   long shortage, a neighborhood that asks for much less than the rest may get almost nothing. Stored
   water doesn't count against a shortfall, so one that keeps asking while its tanks are full is owed
-  all of that, and can later go ahead of one that's dry.
+  all of that, and without a lifeline can later go ahead of one that's dry.
 - **Names.** A request in which two neighborhoods have exactly the same name is refused with
   `ErrBadRequest`, so give two places with one name different labels. Other spellings, such as
   "Saidapet" and "saidapet", aren't detected, and empty names aren't compared. A neighborhood that's
@@ -82,14 +87,15 @@ Velachery: 2 loads, refused by the planner, 7000 L short
   wards took 165 checks when only the fleet's size was the limit, and about 1,750 when each ward had
   a limit of its own. The library's own time grows with loads × neighborhoods, and was 8 ms there.
 - **Timeouts.** A batch that times out is split. If the check of a single load times out twice, no
-  more loads are added, since that neighborhood may still be next. Set `PassOverTimeouts` to go on
-  with the others. Do that if your planner can seldom prove that a set is undeliverable. Set a
-  `CheckTimeout` even if your context has a deadline, or the first check, which is the largest, can
-  use up all the time.
+  more loads are added, since that neighborhood may still be next. The one exception is for others
+  that are below the lifeline. Set `PassOverTimeouts` to go on with all the others. Do that if your
+  planner can seldom prove that a set is undeliverable. Set a `CheckTimeout` even if your context
+  has a deadline, or the first check, which is the largest, can use up all the time.
 - **No plan.** If the planner confirms nothing, for whatever reason, the plan is nil and the error is
   `ErrNothingConfirmed`. `Shortfalls(err)` then has each neighborhood's name and its next
   `ShortfallLiters`, in the request's order. That's its request plus its earlier shortfall, so don't
-  add either again. It's nil for a bad request, and for an error that comes with a plan.
+  add either again. Beside it is its `LifelineGapLiters`, from stored water alone. The list is nil
+  for a bad request, and for an error that comes with a plan.
 
 | `Stop` | Why it didn't get another load |
 |-|-|
@@ -98,8 +104,34 @@ Velachery: 2 loads, refused by the planner, 7000 L short
 | `TanksTooSmall` | It's owed water, but its capacity is less than one load. It may be dry, and will never get a load of this size. |
 | `Refused` | The planner said that its next load is undeliverable. **Only this shows a shortage.** |
 | `TimedOut` | The check of its next load timed out. |
-| `HeldBack` | A worse-served neighborhood's check timed out. |
+| `HeldBack` | A worse-served neighborhood's check timed out. It isn't below the lifeline. |
 | `Interrupted` | The context ended or the planner failed, and `Allocate` also returned that error. |
+
+## The lifeline
+In a long shortage, old shortfalls outweigh today's thirst. To prevent that, set
+`LifelineLitersPerResident`. A neighborhood is *below the lifeline* while its stored water and its
+loads so far come to less than that times its residents. Exactly at it isn't below, and shortfalls
+don't count. At 0, which is the default, nobody is below it.
+- **Those below it go first,** starting with the least (stored + allocated) / residents. A tie goes
+  to the larger earlier shortfall per resident, and then to the one that's listed first. Each joins
+  the others as soon as a load brings it up to the lifeline.
+- **It doesn't raise anyone's limit.** What's owed and what fits still limit the loads. One that's
+  below it and can't take a load, or is refused one, holds nobody up.
+- **They go on after a timeout.** Once a single load has timed out twice, the others that are below
+  the lifeline go on in order, until each reaches it or is stopped. A further refusal, or a load that
+  times out twice, stops only its own neighborhood. Nobody at or above it gets another load, unless
+  you set `PassOverTimeouts`.
+- **`LifelineGapLiters`** is how far a neighborhood is still below it once the plan's loads arrive,
+  or 0. Use it to send cans and small trucks. It's never added to a shortfall, and doesn't show that
+  tankers were short.
+- **A bad lifeline** is refused with `ErrBadRequest`: one that's negative, or whose product with a
+  neighborhood's residents doesn't fit in an int64. The error names the first such neighborhood.
+
+It has two limits:
+- If there aren't loads enough for every dry neighborhood to have one, a newcomer can still wait a
+  long time, since ties go to the larger shortfall.
+- A planner that keeps timing out can now cost two checks or more for each neighborhood below the
+  lifeline. Give your context a deadline if you need to limit the whole search.
 
 ## What's proved
 These hold of the Stet library for every input and whatever the planner answers, even if the search
@@ -109,17 +141,22 @@ is stopped early.
   has been refused, or has timed out twice.
 - Nobody gets more than they can store, or a whole load more than they're owed.
 - Nobody gets a load ahead of a worse-served neighborhood that wants one and has room for it, unless
-  the planner refused that one's next load, or it timed out and you chose to pass over it.
+  the planner refused that one's next load, or it timed out. One that timed out is only passed by
+  loads for those below the lifeline, unless you chose to pass over it.
+- Nobody at or above the lifeline gets a load while a neighborhood below it is owed one and has room,
+  unless the planner refused that load, or it timed out and you chose to pass over it.
 - `Refused` means that the planner really answered "undeliverable" to that neighborhood's next load,
   in a set whose other loads were all ahead of it in line and are all in the plan. `TimedOut` means
   that one and the same such set timed out twice. Either way, the load was wanted and would have fit.
-- `RequestMet` and `StorageFull` are true too. Nobody is `HeldBack` unless another is `TimedOut`, and
-  a finished search leaves nobody `Interrupted`.
+- `RequestMet` and `StorageFull` are true too. One that's `HeldBack` is at or above the lifeline,
+  and a worse-served neighborhood is `TimedOut`. A finished search leaves nobody `Interrupted`.
 - An empty tank is never called full: `StorageFull` means that there's water in it once the plan's
   loads have arrived. The stop is `TanksTooSmall` exactly when water is owed and the capacity is less
   than one load.
 - Each shortfall is the request plus the earlier shortfall, less what's delivered, and at least 0.
   With no plan, it's all of both.
+- Each gap is the lifeline times the residents, less what's stored and delivered, and at least 0.
+  With no plan, only what's stored counts.
 - Each proposal keeps every confirmed load and adds at least one. The only exception is the set with
   no loads, which is proposed when nothing is confirmed and there's no load left to try.
 - A refusal is never forgotten: no later proposal has all the loads of a set that was refused.
@@ -127,8 +164,11 @@ is stopped early.
   and two more.
 - Names and figures are accepted exactly when a load is at least one liter, no name but the empty one
   is repeated, and each neighborhood has a resident, no negative liters, no more stored than its
-  capacity, and a request and a shortfall whose sum fits in an int64.
-- A repeated name is only reported if all the figures are good, and it's the first repeat in the list.
+  capacity, and a request and a shortfall whose sum fits in an int64. The lifeline has to be at
+  least 0, and its product with each one's residents has to fit too.
+- A repeated name is only reported if the load size and each neighborhood's figures are good, and
+  it's the first repeat in the list. A bad lifeline is only reported if the names are good too, and
+  an overflow is given for the first neighborhood that has one.
 - No arithmetic overflows, and no call panics or runs forever.
 
 ### Where the proofs stop
@@ -143,7 +183,8 @@ is stopped early.
 
 ### What's only tested
 - That batches take far fewer checks than the limit above, also after a timeout.
-- That the loads equal those of a plain model that asks about one load at a time.
+- That the loads equal those of a plain model that asks about one load at a time. So do the stops,
+  shortfalls and gaps, also when some checks always time out.
 - Which reason is given for a rejected figure.
 - The Go package:
   - Figures of every size reach the library and come back exactly, judged by a second plain model.
@@ -152,8 +193,8 @@ is stopped early.
   - A refusal that comes after its check's deadline is a timeout, and so is a timeout error, however
     it's wrapped. Other errors that come in time reach the caller, with the plan so far.
   - If the caller's context ends during a check, the planner is told, and only a yes still counts.
-  - Whenever it returns from a valid request, what's still owed is in the plan or in the error, and
-    never in both. A planner's panic reaches the caller, with neither.
+  - Whenever it returns from a valid request, what's still owed and the gaps are in the plan or in
+    the error, and never in both. A planner's panic reaches the caller, with neither.
   - Any number of goroutines may call `Allocate` at once.
   - However a call ends, it leaves no bad pointer for Go's garbage collector.
   - Each call frees its memory however it ends, and memory doesn't grow with the checks. These tests
