@@ -1,7 +1,14 @@
 # Notes
 
 ## Open questions about the spec
-None is open. The owner has settled these:
+**What should happen if the limit on checks is reached before the planner has confirmed anything?**
+A limit of 1 does that on any day with a shortage. The ticket says that reaching the limit gives a
+plan and no error, but rule 1 below allows no unconfirmed plan, even one with no loads, and the
+ticket allows no extra or different check to confirm one. For now rule 1 wins: there's no plan, and
+the error is `ErrNothingConfirmed`, with the shortfalls and gaps. Should an unconfirmed plan with no
+loads be allowed there?
+
+The owner has settled these:
 1. When the check of the worst-served neighborhood's next load times out twice, the default is to
    halt, even if nobody has any water yet. Only the others that are below the lifeline go on, until
    each reaches it or is stopped. Passing over it is the caller's choice.
@@ -25,6 +32,9 @@ None is open. The owner has settled these:
 8. Nobody at or above the lifeline gets a load while a neighborhood below it is owed one and has
    room, unless my planner refused that load, or it timed out and I chose to pass over it.
 9. I'm told exactly how far each neighborhood is left below the lifeline, plan or no plan.
+10. My planner is never called more often than my limit on checks. Every call counts, including a
+    second try after a timeout.
+11. A search that fits within my limit gives exactly what it gives without one.
 
 ## Other rules
 - Of two neighborhoods that are equally badly served, the one that's listed first goes first.
@@ -33,7 +43,8 @@ None is open. The owner has settled these:
 - An error from the planner is a timeout if any error inside it is one. EAGAIN isn't one, though Go
   calls it so.
 - Of several repeated names, the error gives the one that's met again first: in A, B, B, A, that's B.
-  A bad figure in the load size or any neighborhood is reported ahead of any repeat, and a bad
-  lifeline only if nothing else is wrong.
-- If a search is interrupted after a timeout has halted it, those that could have taken another load
-  are `Interrupted` if they're still below the lifeline, and `HeldBack` if they aren't.
+  A bad figure in the load size or any neighborhood is reported ahead of any repeat. A bad lifeline
+  comes after those, and a negative limit on checks is reported only if nothing else is wrong.
+- If a search is interrupted or runs out of checks after a timeout has halted it, those that could
+  have taken another load are `Interrupted` or `OutOfChecks` if they're still below the lifeline,
+  and `HeldBack` if they aren't.
