@@ -38,6 +38,8 @@ pub type Stop =
   | held_back
   // The search hadn't finished.
   | interrupted
+  // It was still waiting when the caller's limit on checks was reached.
+  | out_of_checks
 
 // Each list has an item for each neighborhood, in the request's order.
 pub data Plan {
@@ -96,7 +98,7 @@ pub type Allocation {
         and not is_below_lifeline(@request, index, @ceilings[index])
         and nobody_passed(@request, @ceilings, index, @ceilings[index])
         and is_behind_a_timeout(@request, @stops, @ceilings, index)
-      :interrupted => false
+      :interrupted | :out_of_checks => false
     }
   }
 
@@ -320,16 +322,17 @@ fn hold_back(request: Request, loads: [Loads], edit ceilings: List<Loads>, edit 
   }
 }
 
-fn Allocation.stop(self, index: Size) -> Stop {
+fn Allocation.stop(self, index: Size, if_waiting: Stop) -> Stop {
   proved require index < @loads.size
 
-  if @loads[index] == @ceilings[index] { @stops[index] } else { :interrupted }
+  if @loads[index] == @ceilings[index] { @stops[index] } else { if_waiting }
 }
 
-// The plan so far, or none if the planner hasn't confirmed anything.
-pub fn Allocation.plan(self) -> Plan? {
+// The plan so far, or none if the planner hasn't confirmed anything. Those that nothing has stopped
+// yet get the stop `if_waiting`.
+pub fn Allocation.plan(self, if_waiting: Stop = :interrupted) -> Plan? {
   if not @is_confirmed { return none }
-  stops = List.filled_by(@loads.size, index => @stop(index))
+  stops = List.filled_by(@loads.size, index => @stop(index, if_waiting))
   Plan { loads: @loads, stops, shortfall_liters: @shortfalls(), gap_liters: @gaps() }
 }
 

@@ -6,7 +6,7 @@
 // Checks are slow, so the first proposal is all that everyone wants. If that doesn't pass, loads
 // are added in batches, always in the fair order. Batches double while they pass. When one doesn't,
 // the search halves the distance to it until a single load is to blame, and stops that
-// neighborhood.
+// neighborhood. A limit on checks ends the search early, and changes nothing before that.
 
 must only panic explicitly
 
@@ -23,10 +23,15 @@ import ./request {
   names_differ,
 }
 
+type CheckCount = Int where it >= 0
+
 pub type Search {
   allocation: Allocation,
-  // What the planner has to check next. It's none once the search has finished.
+  // What the planner has to check next. It's none once the search has finished, or has no check
+  // left.
   proposed: List<Loads>?,
+  // How many more checks the caller allows, or none if there's no limit.
+  checks_left: CheckCount?,
   // The most loads that the next proposal may add.
   batch_size: i128,
   // The smallest set that's been refused since a neighborhood was last stopped.
@@ -88,11 +93,13 @@ spec fn Search.most_checks_left(self) -> Int {
   3 * undecided + batch + if is_second_try { 1 } else { 2 }
 }
 
+// A `check_limit` of 0 means no limit.
 export fn Search.new(
   load_liters: Int,
   neighborhoods: [Neighborhood],
   on_timeout: OnTimeout,
   lifeline: Int = 0,
+  check_limit: Int = 0,
 ) -> Search fails BadRequest {
   spec are_figures_good = load_liters >= 1 and neighborhoods.all(each => each.flaw() is none)
   spec is_rest_good = are_figures_good and names_differ(neighborhoods, neighborhoods.size)
@@ -126,7 +133,9 @@ export fn Search.new(
   }
 
   allocation = Allocation(Request(load_liters, neighborhoods, lifeline), on_timeout)
-  Search { proposed: allocation.ceilings, batch_size: neighborhoods.size, allocation }
+  if check_limit < 0 { fail :negative_check_limit }
+  checks_left: CheckCount? = if check_limit == 0 { none } else { check_limit }
+  Search { proposed: allocation.ceilings, checks_left, batch_size: neighborhoods.size, allocation }
 }
 
 // The loads for the planner to check, with a number for each neighborhood, or none at the end.
@@ -204,7 +213,9 @@ export fn Search.answer(edit self, verdict: Verdict) {
     @batch_size = 1
   }
 
-  @proposed = if is_hopeless { none } else { next_proposal(@allocation, @batch_size, @setback) }
+  if @checks_left is some(left) { @checks_left = left - 1 }
+  is_over = is_hopeless or @checks_left == 0
+  @proposed = if is_over { none } else { next_proposal(@allocation, @batch_size, @setback) }
 }
 
 fn loads_added(before: [Loads], after: [Loads]) -> i128 {
@@ -294,6 +305,7 @@ export fn Search.plan(self) -> Plan? {
           and not is_below_lifeline(request, index, loads)
           and nobody_passed(request, plan.loads, index, loads)
         :interrupted => @proposed is not none and nobody_passed(request, plan.loads, index, loads)
+        :out_of_checks => @checks_left == 0 and nobody_passed(request, plan.loads, index, loads)
       }
     }
   }
@@ -369,7 +381,7 @@ export fn Search.plan(self) -> Plan? {
   }
 
   proof fewer_loads_pass_nobody(request, @allocation.loads, @allocation.ceilings)
-  @allocation.plan()
+  @allocation.plan(if @checks_left == 0 { :out_of_checks } else { :interrupted })
 }
 
 // The liters that each neighborhood has to carry forward, whether or not there's a plan.

@@ -19,8 +19,10 @@ fn run(
   planner: fn([Loads]) -> Verdict,
   on_timeout: OnTimeout = :halt,
   lifeline: Int = 0,
+  check_limit: Int = 0,
 ) -> Run {
-  var search = Search(load_liters, neighborhoods, on_timeout, lifeline), checks = List<Check>()
+  var search = Search(load_liters, neighborhoods, on_timeout, lifeline, check_limit)
+  var checks = List<Check>()
   while search.proposal() is some(loads) {
     verdict = planner(loads)
     checks.push(Check { loads, verdict })
@@ -196,6 +198,29 @@ test "a vast request costs little when the fleet is small" {
   vast = Neighborhood { ..dry(most, most), capacity_liters: most }
   outcome = run(List.filled(20, vast), loads => yes_if(loads.sum(each => i128(each)) <= 60))
   expect outcome.plan?.loads == List.filled(20, Loads(3))
+}
+
+test "a negative limit on checks is refused, if nothing else is wrong" {
+  expect Search(load_liters, [], :halt, check_limit: -1) fails :negative_check_limit
+  expect Search(load_liters, [], :halt, lifeline: -1, check_limit: -1) fails :negative_lifeline
+}
+
+test "those still waiting at the limit are out of checks" {
+  town = [dry(100, 10), dry(100, 100), dry(300, 100)]
+  outcome = run(town, loads => yes_if(loads.sum() <= 8), check_limit: 2)
+  expect outcome.checks.size == 2
+  expect outcome.plan == Plan {
+    loads: [1, 1, 1],
+    stops: [:request_met, :out_of_checks, :out_of_checks],
+    shortfall_liters: [0, 90, 90],
+    gap_liters: [0, 0, 0],
+  }
+}
+
+test "there's no plan if the limit comes before anything is confirmed" {
+  verdict = each(Verdict.undeliverable, Verdict.timed_out)
+  outcome = run([dry(100, 10)], _ => verdict, check_limit: 1)
+  expect outcome == Run { plan: none, checks: [Check { loads: [1], verdict }] }
 }
 
 // The numbers are small, so that ties and full tanks are common.

@@ -32,6 +32,7 @@ pub type BadRequest =
   | negative_lifeline
   // The lifeline times the residents of the neighborhood at this position doesn't fit in an Int.
   | lifeline_overflows(Int)
+  | negative_check_limit
 
 pub type LoadSize = Int where it >= 1
 pub type Loads = Int where it >= 0

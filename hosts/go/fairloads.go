@@ -27,6 +27,10 @@ type Request struct {
 	// LifelineLitersPerResident is the lifeline. A neighborhood is below it while its stored water
 	// and its loads come to less than this times its residents. Zero means no lifeline.
 	LifelineLitersPerResident int64
+	// CheckLimit is the most times that the planner is called, counting second tries after timeouts.
+	// Zero means no limit. A small one can leave tankers idle, and if it's reached before the planner
+	// has confirmed anything, there's no plan.
+	CheckLimit int64
 }
 
 // A Neighborhood is served as well as its stored and delivered water, less its shortfall, divided
@@ -113,13 +117,16 @@ const (
 	HeldBack Stop = "held back by another's timeout"
 	// Interrupted means that Allocate ended early, with an error.
 	Interrupted Stop = "interrupted"
+	// OutOfChecks means that it was still waiting when the CheckLimit was reached. Its next load may
+	// be deliverable.
+	OutOfChecks Stop = "out of checks"
 )
 
 var (
 	// ErrBadRequest is wrapped by an error that says which figure is wrong, or which name is repeated.
 	ErrBadRequest = errors.New("fairloads: bad request")
 	// ErrNothingConfirmed means that the planner never answered Deliverable. Its checks may have
-	// timed out, so this doesn't show a shortage. Shortfalls returns what to carry forward.
+	// timed out or run out, so this doesn't show a shortage. Shortfalls returns what to carry forward.
 	ErrNothingConfirmed = errors.New("fairloads: the planner confirmed no set of loads")
 )
 
@@ -128,7 +135,7 @@ var (
 // Any plan that it returns is the last set of loads that the planner called Deliverable. If ctx
 // ends or the planner fails, it returns that error along with the plan so far, which is nil if
 // there's none. If a valid request ends with no plan, pass the error to Shortfalls for what to carry
-// forward, and for the lifeline gaps.
+// forward, and for the lifeline gaps. Reaching the CheckLimit with a plan isn't an error.
 //
 // Any number of goroutines may call it at once.
 func Allocate(ctx context.Context, request Request, planner Planner) (Plan, error) {

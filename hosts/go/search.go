@@ -42,6 +42,7 @@ var stops = map[C.fairloads_Stop]Stop{
 	C.fairloads_Stop_timed_out:       TimedOut,
 	C.fairloads_Stop_held_back:       HeldBack,
 	C.fairloads_Stop_interrupted:     Interrupted,
+	C.fairloads_Stop_out_of_checks:   OutOfChecks,
 }
 
 var flaws = map[C.fairloads_Flaw]string{
@@ -87,9 +88,10 @@ func newSearch(request Request) (*search, error) {
 		neighborhoods: slices.Clone(request.Neighborhoods),
 	}
 	loadLiters, lifeline := C.int64_t(request.LoadLiters), C.int64_t(request.LifelineLitersPerResident)
+	checkLimit := C.int64_t(request.CheckLimit)
 	result := &s.c.search
 	err := call(func() C.fairloads_TryStatus {
-		return C.fairloads_try_Search_new(&s.c.heap, loadLiters, slice, onTimeout, lifeline, result)
+		return C.fairloads_try_Search_new(&s.c.heap, loadLiters, slice, onTimeout, lifeline, checkLimit, result)
 	})
 	if err == nil && result.kind == C.fairloads_SearchOrBadRequest_failed {
 		err = s.badRequest((*C.fairloads_BadRequest)(unsafe.Pointer(&result.anon0)))
@@ -115,6 +117,8 @@ func (s *search) badRequest(problem *C.fairloads_BadRequest) error {
 	case C.fairloads_BadRequest_lifeline_overflows:
 		index := *(*C.int64_t)(unsafe.Pointer(&problem.anon0))
 		return s.badNeighborhood(index, "the lifeline times its residents overflows an int64")
+	case C.fairloads_BadRequest_negative_check_limit:
+		return fmt.Errorf("%w: CheckLimit can't be negative", ErrBadRequest)
 	}
 	bad := (*C.fairloads_BadNeighborhood)(unsafe.Pointer(&problem.anon0))
 	return s.badNeighborhood(bad.index, flaws[bad.flaw])

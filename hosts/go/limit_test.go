@@ -1,0 +1,128 @@
+package fairloads_test
+
+import (
+	"context"
+	"errors"
+	"math"
+	"slices"
+	"testing"
+
+	. "fairloads"
+)
+
+// withLimit asks for loads of 9,000 liters and a lifeline of 20, in at most this many checks.
+func withLimit(checks int64, neighborhoods ...Neighborhood) Request {
+	request := withLifeline(20, neighborhoods...)
+	request.CheckLimit = checks
+	return request
+}
+
+// allocateAndList is Allocate, and also returns each set that the planner was asked about.
+func allocateAndList(ctx context.Context, request Request, planner Planner) (plan Plan, asked [][]int64, err error) {
+	plan, err = Allocate(ctx, request, func(ctx context.Context, loads []int64) (Verdict, error) {
+		asked = append(asked, slices.Clone(loads))
+		return planner(ctx, loads)
+	})
+	return plan, asked, err
+}
+
+func expectChecks(t *testing.T, got, want [][]int64) {
+	t.Helper()
+	if !slices.EqualFunc(got, want, slices.Equal) {
+		t.Fatalf("got the checks %v, want %v", got, want)
+	}
+}
+
+// These are the checks of a whole search for Old and New, with a fleet of 5.
+var sixChecks = [][]int64{{16, 4}, {0, 2}, {4, 2}, {2, 2}, {3, 2}, {3, 3}}
+
+func TestOneCheckIsEnoughWhenEverythingCanBeDelivered(t *testing.T) {
+	plan, asked, err := allocateAndList(t.Context(), withLimit(1, oldWard, newWard), fleet(20))
+	expectPlan(t, plan, err, Plan{{"Old", 16, StorageFull, 792000, 0}, {"New", 4, RequestMet, 0, 0}})
+	expectChecks(t, asked, [][]int64{{16, 4}})
+}
+
+func TestASearchThatFitsItsLimitIsSimplyFinished(t *testing.T) {
+	for _, limit := range []int64{0, 6, 7, 4294967297, math.MaxInt64} {
+		plan, asked, err := allocateAndList(t.Context(), withLimit(limit, oldWard, newWard), fleet(5))
+		expectPlan(t, plan, err, Plan{{"Old", 3, Refused, 909000, 0}, {"New", 2, Refused, 18000, 0}})
+		expectChecks(t, asked, sixChecks)
+	}
+}
+
+func TestThoseStillWaitingAtTheLimitAreOutOfChecks(t *testing.T) {
+	for limit, old := range map[int64]Share{3: {"Old", 0, OutOfChecks, 936000, 0}, 5: {"Old", 3, Refused, 909000, 0}} {
+		plan, asked, err := allocateAndList(t.Context(), withLimit(limit, oldWard, newWard), fleet(5))
+		expectPlan(t, plan, err, Plan{old, {"New", 2, "out of checks", 18000, 0}})
+		expectChecks(t, asked, sixChecks[:limit])
+	}
+}
+
+func TestThoseThatArentWaitingAtTheLimitKeepTheirStops(t *testing.T) {
+	request := withLimit(2,
+		Neighborhood{"F", 900, 90000, 0, 0, 0},
+		Neighborhood{"G", 900, 10000, 0, 36000, 0},
+		Neighborhood{"H", 200, 5000, 1000, 8000, 0},
+		oldWard,
+	)
+	plan, err := Allocate(t.Context(), request, fleet(10))
+	expectPlan(t, plan, err, Plan{
+		{"F", 0, RequestMet, 0, 18000},
+		{"G", 1, StorageFull, 27000, 9000},
+		{"H", 0, TanksTooSmall, 8000, 3000},
+		{"Old", 3, OutOfChecks, 909000, 0},
+	})
+}
+
+func TestASecondTryCountsAsACheck(t *testing.T) {
+	request := withLimit(4, oldWard, Neighborhood{"M", 900, 90000, 9500, 36000, 0}, wardJ)
+	planner, j := unless(1, Unknown, fleet(99)), Share{"J", 1, OutOfChecks, 27000, 8000}
+	checks := [][]int64{{16, 4, 4}, {0, 1, 2}, {0, 0, 1}, {0, 1, 1}, {0, 1, 1}}
+	plan, asked, err := allocateAndList(t.Context(), request, planner)
+	expectPlan(t, plan, err, Plan{{"Old", 0, OutOfChecks, 936000, 0}, {"M", 0, OutOfChecks, 36000, 8500}, j})
+	expectChecks(t, asked, checks[:4])
+
+	request.CheckLimit = 5
+	plan, asked, err = allocateAndList(t.Context(), request, planner)
+	expectPlan(t, plan, err, Plan{{"Old", 0, HeldBack, 936000, 0}, {"M", 0, TimedOut, 36000, 8500}, j})
+	expectChecks(t, asked, checks)
+}
+
+func TestAPlannerThatFailsAtTheLastAllowedCheckInterrupts(t *testing.T) {
+	plan, asked, err := allocateAndList(t.Context(), withLimit(3, oldWard, newWard), failsAfterOneYes(errDown))
+	want := Plan{{"Old", 0, Interrupted, 936000, 0}, {"New", 2, Interrupted, 18000, 0}}
+	if !slices.Equal(plan, want) || !errors.Is(err, errDown) {
+		t.Errorf("got %v and error %v", plan, err)
+	}
+	expectChecks(t, asked, sixChecks[:3])
+}
+
+func TestALimitNeverGivesAnUnconfirmedPlan(t *testing.T) {
+	plan, asked, err := allocateAndList(t.Context(), withLimit(1, oldWard, newWard), fleet(5))
+	want := []Shortfall{{"Old", 936000, 0}, {"New", 36000, 18000}}
+	if plan != nil || !errors.Is(err, ErrNothingConfirmed) || !slices.Equal(Shortfalls(err), want) {
+		t.Errorf("got %v and error %v, with the shortfalls %v", plan, err, Shortfalls(err))
+	}
+	expectChecks(t, asked, sixChecks[:1])
+}
+
+func TestANegativeLimitIsRefused(t *testing.T) {
+	for _, limit := range []int64{-1, math.MinInt64} {
+		expectBadRequest(t, withLimit(limit, oldWard, newWard), "CheckLimit can't be negative")
+	}
+}
+
+func TestANegativeLimitIsReportedLast(t *testing.T) {
+	expectBadRequest(t, withLimit(-1, newWard, newWard), `neighborhoods 0 and 1 are both named "New"`)
+
+	request := withLimit(-1, newWard, wardK)
+	expectBadRequest(t, request, `neighborhood 1 ("K"): the lifeline times its residents overflows an int64`)
+	request.LifelineLitersPerResident = -1
+	expectBadRequest(t, request, "the lifeline can't be negative")
+	request.Neighborhoods[1].Residents = 0
+	expectBadRequest(t, request, `neighborhood 1 ("K"): it needs at least one resident`)
+	request.LoadLiters = 0
+	expectBadRequest(t, request, "a load has to be at least one liter")
+	request.CheckTimeout = -1
+	expectBadRequest(t, request, "CheckTimeout can't be negative")
+}
