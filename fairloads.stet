@@ -167,6 +167,14 @@ export fn Search.proposal(self) -> List<Loads>? {
   @proposed
 }
 
+// Whether the limit on checks has been reached while somebody is still waiting for a load.
+export fn Search.is_out_of_checks(self) -> Bool {
+  claim terminates
+  claim never panics
+
+  @checks_left == 0 and not @allocation.is_settled()
+}
+
 // Takes the planner's verdict on the current proposal.
 export fn Search.answer(edit self, verdict: Verdict) {
   require @proposed is not none, "the search has finished"
@@ -258,8 +266,9 @@ fn next_proposal(allocation: Allocation, batch_size: i128, setback: Check?) -> L
 }
 
 // The plan so far, which is the final one if there's no proposal left. It's none only if the
-// planner has confirmed nothing.
-export fn Search.plan(self) -> Plan? {
+// planner has confirmed nothing. If the caller says that the search `is_interrupted`, nobody is out
+// of checks, even at the limit.
+export fn Search.plan(self, is_interrupted: Bool = false) -> Plan? {
   spec request = @allocation.request
   spec checks = @allocation.checks
   spec halts = @allocation.on_timeout is :halt
@@ -304,8 +313,11 @@ export fn Search.plan(self) -> Plan? {
           and is_behind_a_timeout(request, plan.stops, plan.loads, index)
           and not is_below_lifeline(request, index, loads)
           and nobody_passed(request, plan.loads, index, loads)
-        :interrupted => @proposed is not none and nobody_passed(request, plan.loads, index, loads)
-        :out_of_checks => @checks_left == 0 and nobody_passed(request, plan.loads, index, loads)
+        :interrupted => (@proposed is not none or (is_interrupted and @checks_left == 0))
+          and nobody_passed(request, plan.loads, index, loads)
+        :out_of_checks => @checks_left == 0
+          and not is_interrupted
+          and nobody_passed(request, plan.loads, index, loads)
       }
     }
   }
@@ -381,7 +393,8 @@ export fn Search.plan(self) -> Plan? {
   }
 
   proof fewer_loads_pass_nobody(request, @allocation.loads, @allocation.ceilings)
-  @allocation.plan(if @checks_left == 0 { :out_of_checks } else { :interrupted })
+  is_limit_to_blame = @is_out_of_checks() and not is_interrupted
+  @allocation.plan(if is_limit_to_blame { :out_of_checks } else { :interrupted })
 }
 
 // The liters that each neighborhood has to carry forward, whether or not there's a plan.

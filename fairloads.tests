@@ -217,6 +217,15 @@ test "those still waiting at the limit are out of checks" {
   }
 }
 
+test "an interruption at the limit leaves nobody out of checks" {
+  var search = Search(load_liters, [dry(100, 100)], :halt, check_limit: 2)
+  search.answer(:undeliverable)
+  expect not search.is_out_of_checks()
+  search.answer(:deliverable)
+  expect search.is_out_of_checks()
+  expect search.plan(is_interrupted: true)?.stops == [:interrupted]
+}
+
 test "there's no plan if the limit comes before anything is confirmed" {
   verdict = each(Verdict.undeliverable, Verdict.timed_out)
   outcome = run([dry(100, 10)], _ => verdict, check_limit: 1)

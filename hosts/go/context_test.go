@@ -37,10 +37,9 @@ var endings = []ending{
 }
 
 // allocate ends the context during check number last, and returns how many checks were made too.
-func (e ending) allocate(t *testing.T, last int, planner Planner) (plan Plan, checks int, err error) {
+func (e ending) allocate(t *testing.T, request Request, last int, planner Planner) (plan Plan, checks int, err error) {
 	ctx, end := e.start(t.Context())
 	defer end()
-	request := twoWards()
 	request.CheckTimeout = e.checkTimeout
 	plan, err = Allocate(ctx, request, func(checkCtx context.Context, loads []int64) (Verdict, error) {
 		if checks++; checks == last {
@@ -82,7 +81,7 @@ func TestOnlyAYesCountsOnceTheCallersContextHasEnded(t *testing.T) {
 						believed = last
 					}
 					want, _ := planAfter(t, believed, planner)
-					plan, checks, err := ending.allocate(t, last, planner)
+					plan, checks, err := ending.allocate(t, twoWards(), last, planner)
 					if checks != last || !errors.Is(err, ending.err) || !slices.Equal(plan, want) {
 						t.Errorf("got %v and error %v in %d checks, want %v", plan, err, checks, want)
 					}
@@ -95,7 +94,7 @@ func TestOnlyAYesCountsOnceTheCallersContextHasEnded(t *testing.T) {
 func TestALastYesAsTheContextEndsFinishesThePlan(t *testing.T) {
 	for _, ending := range endings {
 		t.Run(ending.name, func(t *testing.T) {
-			plan, _, err := ending.allocate(t, 1, fleet(20))
+			plan, _, err := ending.allocate(t, twoWards(), 1, fleet(20))
 			expectPlan(t, plan, err, Plan{{"a", 10, RequestMet, 0, 0}, {"b", 10, RequestMet, 0, 0}})
 		})
 	}

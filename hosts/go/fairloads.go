@@ -149,7 +149,7 @@ func Allocate(ctx context.Context, request Request, planner Planner) (Plan, erro
 	defer s.close()
 
 	interruption := run(ctx, s, planner, request.CheckTimeout)
-	plan, shortfalls, err := s.outcome()
+	plan, shortfalls, err := s.outcome(interruption != nil)
 	if err := errors.Join(interruption, err); err != nil {
 		return plan, &searchError{err, shortfalls}
 	}
@@ -160,8 +160,15 @@ func Allocate(ctx context.Context, request Request, planner Planner) (Plan, erro
 func run(ctx context.Context, s *search, planner Planner, timeout time.Duration) error {
 	for {
 		loads, ok, err := s.proposal()
-		if err != nil || !ok {
+		if err != nil {
 			return err
+		}
+		if !ok {
+			if isOut, err := s.isOutOfChecks(); err != nil || !isOut {
+				return err
+			}
+			// The search is unfinished, so a context that ended during its last check interrupted it.
+			return ended(ctx)
 		}
 		if err := ended(ctx); err != nil {
 			return err

@@ -8,6 +8,7 @@ package fairloads
 //   fairloads_Heap heap;
 //   fairloads_SearchOrBadRequest search;
 //   fairloads_IntListOrNone proposal;
+//   bool is_out_of_checks;
 //   fairloads_PlanOrNone plan;
 //   fairloads_IntList shortfalls;
 //   fairloads_IntList gaps;
@@ -133,7 +134,7 @@ func (s *search) close() {
 	C.free(unsafe.Pointer(s.c))
 }
 
-// proposal returns a copy of the loads to check next, or false if the search has finished.
+// proposal returns a copy of the loads to check next, or false if there are no more checks to make.
 func (s *search) proposal() ([]int64, bool, error) {
 	result := &s.c.proposal
 	err := call(func() C.fairloads_TryStatus {
@@ -150,6 +151,15 @@ func (s *search) proposal() ([]int64, bool, error) {
 	})
 }
 
+// isOutOfChecks reports whether the limit has been reached while somebody is still waiting.
+func (s *search) isOutOfChecks() (bool, error) {
+	result := &s.c.is_out_of_checks
+	err := call(func() C.fairloads_TryStatus {
+		return C.fairloads_try_Search_is_out_of_checks(&s.c.heap, s.handle, result)
+	})
+	return bool(*result), err
+}
+
 func (s *search) answer(verdict Verdict) error {
 	return call(func() C.fairloads_TryStatus {
 		return C.fairloads_try_Search_answer(&s.c.heap, s.handle, verdicts[verdict])
@@ -157,10 +167,10 @@ func (s *search) answer(verdict Verdict) error {
 }
 
 // outcome returns the plan so far, or if there's none, the shortfalls and ErrNothingConfirmed.
-func (s *search) outcome() (Plan, []Shortfall, error) {
+func (s *search) outcome(isInterrupted bool) (Plan, []Shortfall, error) {
 	result := &s.c.plan
 	err := call(func() C.fairloads_TryStatus {
-		return C.fairloads_try_Search_plan(&s.c.heap, s.handle, result)
+		return C.fairloads_try_Search_plan(&s.c.heap, s.handle, C.bool(isInterrupted), result)
 	})
 	if err != nil {
 		return nil, nil, err
