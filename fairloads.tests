@@ -323,6 +323,32 @@ test "any answers at all end in the last confirmed loads" (
   expect outcome.plan?.loads == confirmed?.loads
 }
 
+test "a limit only cuts a search short, whatever the answers" (
+  town: Town,
+  verdicts: List<Verdict>,
+  on_timeout: OnTimeout,
+  lifeline: Lifeline,
+) {
+  var left = copy verdicts
+  whole = run(neighborhoods_of(town), _ => left.pop() else :deliverable, on_timeout, lifeline)
+  for limit in 1..=whole.checks.size + 1 {
+    left = copy verdicts
+    cut = run(
+      neighborhoods_of(town),
+      _ => left.pop() else :deliverable,
+      on_timeout,
+      lifeline,
+      limit,
+    )
+    expect cut.checks == whole.checks.first_items(limit)
+    if limit >= whole.checks.size {
+      expect cut.plan == whole.plan
+    } else if cut.plan is some(plan) {
+      expect plan.stops.has(Stop.out_of_checks) and not plan.stops.has(Stop.interrupted)
+    }
+  }
+}
+
 test "a planner that only says yes or times out shows no shortage" (
   town: Town,
   fleet_hours: u8,

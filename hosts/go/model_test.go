@@ -2,6 +2,7 @@ package fairloads_test
 
 import (
 	"context"
+	"errors"
 	"math"
 	"math/big"
 	"math/rand/v2"
@@ -141,6 +142,49 @@ func TestPlansAreAPlainModelsWhenSomeChecksTimeOut(t *testing.T) {
 		plan, err := Allocate(t.Context(), request, planner)
 		if want := modelPlan(request, planner); err != nil || !slices.Equal(plan, want) {
 			t.Fatalf("round %d, %+v: got %v and error %v, want %v", round, request, plan, err, want)
+		}
+	}
+}
+
+// modelLimit is a limit on checks, read plainly: a search with no limit, cut short after that many.
+func modelLimit(request Request, planner Planner) (plan Plan, asked [][]int64, owed []Shortfall) {
+	limit := request.CheckLimit
+	request.CheckLimit = 0
+	plan, err := Allocate(context.Background(), request, func(ctx context.Context, loads []int64) (Verdict, error) {
+		if int64(len(asked)) == limit {
+			return 0, errors.New("that's enough")
+		}
+		asked = append(asked, loads)
+		return planner(ctx, loads)
+	})
+	for i := range plan {
+		if plan[i].Stop == Interrupted {
+			plan[i].Stop = OutOfChecks
+		}
+	}
+	return plan, asked, Shortfalls(err)
+}
+
+func TestEveryLimitOnlyCutsTheSearchShort(t *testing.T) {
+	random := rand.New(rand.NewPCG(1, 2))
+	for round := range 5_000 {
+		request := closeTown(random, 1+random.IntN(60))
+		request.LifelineLitersPerResident = closeLifeline(random, request)
+		request.PassOverTimeouts = random.IntN(4) == 0
+		planner := hardRoads(random, len(request.Neighborhoods))
+		_, all, _ := allocateAndList(t.Context(), request, planner)
+		for limit := 1; limit <= len(all)+1; limit++ {
+			request.CheckLimit = int64(limit)
+			want, wantAsked, wantOwed := modelLimit(request, planner)
+			var wantErr error
+			if want == nil {
+				wantErr = ErrNothingConfirmed
+			}
+			plan, asked, err := allocateAndList(t.Context(), request, planner)
+			if !slices.Equal(plan, want) || !errors.Is(err, wantErr) || !slices.Equal(Shortfalls(err), wantOwed) {
+				t.Fatalf("round %d, %+v: got %v and error %v, want %v", round, request, plan, err, want)
+			}
+			expectChecks(t, asked, wantAsked)
 		}
 	}
 }
