@@ -30,7 +30,9 @@ pub type Search {
   // What the planner has to check next. It's none once the search has finished, or has no check
   // left.
   proposed: List<Loads>?,
-  // How many more checks the caller allows, or none if there's no limit.
+  // The most checks that the caller allows, or 0 for no limit.
+  check_limit: ProofOnly<Int>,
+  // How many of those are left, or none if there's no limit.
   checks_left: CheckCount?,
   // The most loads that the next proposal may add.
   batch_size: i128,
@@ -42,14 +44,16 @@ pub type Search {
   claim if @proposed is some(loads) {
     @allocation.may_become(loads)
   } else {
-    @allocation.is_settled()
+    @allocation.is_settled() or @is_at_limit()
   }
   claim if @allocation.is_settled() {
     @proposed is none or not @allocation.is_confirmed
   } else {
-    @batch_size >= 1 and @proposed is some(loads) and @allocation.added_by(loads) >= 1
+    @batch_size >= 1 and if @proposed is some(loads) { @allocation.added_by(loads) >= 1 }
   }
-  claim if @proposed is none and not @allocation.is_confirmed { @allocation.is_hopeless() }
+  claim if @proposed is none and not @allocation.is_confirmed {
+    @allocation.is_hopeless() or @is_at_limit()
+  }
   claim if @setback is some(check) {
     @allocation.checks.has(check)
       and check.verdict is not :deliverable
@@ -76,6 +80,18 @@ pub type Search {
   }
 
   claim @allocation.checks.size + @most_checks_left() <= most_checks(@allocation.request)
+  claim if @checks_left is some(left) {
+    @check_limit >= 1 and @allocation.checks.size + left == @check_limit
+  } else {
+    @check_limit == 0
+  }
+
+  claim if @is_at_limit() { @proposed is none }
+
+// Whether the planner has answered as many checks as the caller allows.
+spec fn Search.is_at_limit(self) -> Bool {
+  @check_limit >= 1 and @allocation.checks.size == @check_limit
+}
 
 // A limit on a whole search: four checks for each load that's wanted and would fit, and two more.
 spec fn most_checks(request: Request) -> Int {
@@ -103,19 +119,18 @@ export fn Search.new(
 ) -> Search fails BadRequest {
   spec are_figures_good = load_liters >= 1 and neighborhoods.all(each => each.flaw() is none)
   spec is_rest_good = are_figures_good and names_differ(neighborhoods, neighborhoods.size)
+  spec is_lifeline_good =
+    lifeline >= 0 and lifeline_fits(lifeline, neighborhoods, neighborhoods.size)
 
   claim terminates
   claim never panics
-  claim succeeds
-    == (is_rest_good
-      and lifeline >= 0
-      and lifeline_fits(lifeline, neighborhoods, neighborhoods.size))
+  claim succeeds == (is_rest_good and is_lifeline_good and check_limit >= 0)
   claim if fails :neighborhood(bad) { neighborhoods.get(bad.index)?.flaw() == bad.flaw }
   claim if fails :repeated_name(repeat) {
     are_figures_good and is_first_repeat(neighborhoods, repeat)
   }
 
-  // The lifeline is only blamed if nothing else is wrong, and then for its first overflow.
+  // The lifeline is only blamed if the figures and names are good, and then for its first overflow.
   claim (fails :negative_lifeline) == (is_rest_good and lifeline < 0)
   claim if fails :lifeline_overflows(index) {
     is_rest_good
@@ -124,18 +139,28 @@ export fn Search.new(
       and lifeline * neighborhoods[index].residents > Int.max_value()
   }
 
+  // The limit on checks is only blamed if nothing else is wrong.
+  claim (fails :negative_check_limit) == (is_rest_good and is_lifeline_good and check_limit < 0)
+
   claim if succeeds {
     result.allocation.request.load_liters == load_liters
       and result.allocation.request.neighborhoods == neighborhoods
       and result.allocation.request.lifeline == lifeline
       and result.allocation.on_timeout == on_timeout
+      and result.check_limit == check_limit
       and result.allocation.checks.is_empty()
   }
 
   allocation = Allocation(Request(load_liters, neighborhoods, lifeline), on_timeout)
   if check_limit < 0 { fail :negative_check_limit }
   checks_left: CheckCount? = if check_limit == 0 { none } else { check_limit }
-  Search { proposed: allocation.ceilings, checks_left, batch_size: neighborhoods.size, allocation }
+  Search {
+    proposed: allocation.ceilings,
+    check_limit: proof_only(check_limit),
+    checks_left,
+    batch_size: neighborhoods.size,
+    allocation,
+  }
 }
 
 // The loads for the planner to check, with a number for each neighborhood, or none at the end.
@@ -146,6 +171,9 @@ export fn Search.proposal(self) -> List<Loads>? {
 
   // The search ends, whatever the planner answers.
   claim if result is not none { @allocation.checks.size < most_checks(@allocation.request) }
+
+  // It never asks for a check past the caller's limit.
+  claim if result is not none and @check_limit != 0 { @allocation.checks.size < @check_limit }
 
   // It keeps every load that the planner has confirmed, and adds at least one.
   claim if result is some(loads) {
@@ -180,6 +208,7 @@ export fn Search.answer(edit self, verdict: Verdict) {
   require @proposed is not none, "the search has finished"
   claim @allocation.request == old @allocation.request
   claim @allocation.on_timeout == old @allocation.on_timeout
+  claim @check_limit == old @check_limit
   claim old @proposed is some(loads)
     and @allocation.checks == old @allocation.checks + [Check { loads, verdict }]
   claim 0 <= @most_checks_left() < (old self).most_checks_left()
@@ -277,8 +306,8 @@ export fn Search.plan(self, is_interrupted: Bool = false) -> Plan? {
   claim never panics
   claim (result is none) == checks.all(check => check.verdict is not :deliverable)
 
-  // The search never ends with no plan before it has tried the set with no loads.
-  claim if result is none and @proposed is none { @allocation.is_hopeless() }
+  // Only the limit can end a search with no plan before it has tried the set with no loads.
+  claim if result is none and @proposed is none { @allocation.is_hopeless() or @is_at_limit() }
 
   // The planner confirmed exactly these loads.
   claim if result is some(plan) {
@@ -313,11 +342,10 @@ export fn Search.plan(self, is_interrupted: Bool = false) -> Plan? {
           and is_behind_a_timeout(request, plan.stops, plan.loads, index)
           and not is_below_lifeline(request, index, loads)
           and nobody_passed(request, plan.loads, index, loads)
-        :interrupted => (@proposed is not none or (is_interrupted and @checks_left == 0))
+        :interrupted => (@proposed is not none or (is_interrupted and @is_at_limit()))
           and nobody_passed(request, plan.loads, index, loads)
-        :out_of_checks => @checks_left == 0
-          and not is_interrupted
-          and nobody_passed(request, plan.loads, index, loads)
+        :out_of_checks =>
+          @is_at_limit() and not is_interrupted and nobody_passed(request, plan.loads, index, loads)
       }
     }
   }
@@ -367,6 +395,11 @@ export fn Search.plan(self, is_interrupted: Bool = false) -> Plan? {
     every index, stop in plan.stops {
       (stop is :tanks_too_small) == needs_larger_tanks(request, index)
     }
+  }
+
+  // The limit only shows in a plan that it cut short.
+  claim if result is some(plan) {
+    plan.stops.has(:out_of_checks) == (@is_out_of_checks() and not is_interrupted)
   }
 
   // However many checks time out, they show no shortage.
