@@ -8,6 +8,8 @@
 // the search halves the distance to it until a single load is to blame, and stops that
 // neighborhood. A limit on checks ends the search early, and changes nothing before that.
 
+part proofs/limit
+
 must only panic explicitly
 
 import ./allocation {
