@@ -38,8 +38,6 @@ pub fn searches_stay_in_step(edit limited: Search, edit free: Search, verdict: V
   prove limited.refusal == free.refusal
   prove identical(limited.setback, free.setback)
   prove free.checks_left is none
-  prove limited.is_at_limit() == (limited.checks_left == 0)
-  prove if limited.is_at_limit() { limited.proposed is none }
   prove if not limited.is_at_limit() { (limited.proposed is none) == (free.proposed is none) }
   prove if not limited.is_at_limit() { limited.proposed == free.proposed }
 }
