@@ -106,6 +106,7 @@ Velachery: 2 loads, refused by the planner, 7000 L short, 0 L below the lifeline
 | `TimedOut` | The check of its next load timed out. |
 | `HeldBack` | A worse-served neighborhood's check timed out. It isn't below the lifeline. |
 | `Interrupted` | The context ended or the planner failed, and `Allocate` also returned that error. |
+| `OutOfChecks` | It was still waiting when your `CheckLimit` was reached. Its next load may be deliverable. |
 
 ## The lifeline
 In a long shortage, old shortfalls outweigh today's thirst. To prevent that, set
@@ -131,14 +132,31 @@ It has two limits:
 - If there aren't loads enough for every dry neighborhood to have one, a newcomer can still wait a
   long time, since ties go to the larger shortfall.
 - A planner that keeps timing out can now cost two checks or more for each neighborhood below the
-  lifeline. Give your context a deadline if you need to limit the whole search.
+  lifeline. Set a `CheckLimit`, or give your context a deadline, to limit the whole search.
+
+## Limiting the checks
+Loads are often final long before the search ends, since it goes on to ask about each neighborhood's
+next load. Set `CheckLimit` to the most times that your planner may be called. Every call counts,
+including a second try after a timeout. At 0, which is the default, there's no limit, and a negative
+one is refused with `ErrBadRequest`.
+- **Up to the limit, nothing changes.** The checks are the same, in the same order. A search that
+  finishes on its last allowed check is simply finished.
+- **Reaching it gives you the plan so far, and no error.** Each neighborhood that was still waiting
+  is `OutOfChecks`, and the rest keep their stops. Shortfalls and gaps are worked out as usual.
+- **But there's no plan if the planner has confirmed nothing by then,** since a plan is always a set
+  that it confirmed. You get `ErrNothingConfirmed` and `Shortfalls(err)`, as on any day with no plan.
+  The first check is of all that's wanted and fits, so a limit of 1 ends that way in any shortage.
+- **A small limit can leave tankers idle,** even while a neighborhood is below the lifeline.
+  `OutOfChecks` doesn't show a shortage.
+- If your planner fails or your context ends during the last allowed check, the plan, the stops and
+  the error are what they'd be with no limit.
 
 ## What's proved
 These hold of the Stet library for every input and whatever the planner answers, even if the search
 is stopped early.
 - A plan's loads are exactly a set that the planner confirmed, and no confirmed load is left out.
   There's a plan if it confirmed any. A search only finishes with no plan once the set with no loads
-  has been refused, or has timed out twice.
+  has been refused, or has timed out twice, or once your limit on checks is reached.
 - Nobody gets more than they can store, or a whole load more than they're owed.
 - Nobody gets a load ahead of a worse-served neighborhood that wants one and has room for it, unless
   the planner refused that one's next load, or it timed out. One that timed out is only passed by
@@ -162,13 +180,20 @@ is stopped early.
 - A refusal is never forgotten: no later proposal has all the loads of a set that was refused.
 - The search ends. At the very worst it takes four checks for each load that's wanted and would fit,
   and two more.
+- No check is proposed once as many have been answered as your limit allows.
+- Given the same answers, a search with a limit proposes the same checks as one without, up to the
+  limit. If it fits within the limit, its plan, shortfalls and gaps are exactly the same. If not,
+  they're those of a search that's interrupted there, with `OutOfChecks` in place of `Interrupted`.
+  Nobody is `OutOfChecks` before the limit is reached.
 - Names and figures are accepted exactly when a load is at least one liter, no name but the empty one
   is repeated, and each neighborhood has a resident, no negative liters, no more stored than its
   capacity, and a request and a shortfall whose sum fits in an int64. The lifeline has to be at
-  least 0, and its product with each one's residents has to fit too.
+  least 0, and its product with each one's residents has to fit too. The limit on checks has to
+  be at least 0.
 - A repeated name is only reported if the load size and each neighborhood's figures are good, and
   it's the first repeat in the list. A bad lifeline is only reported if the names are good too, and
-  an overflow is given for the first neighborhood that has one.
+  an overflow is given for the first neighborhood that has one. A negative limit is only reported if
+  the lifeline is good as well.
 - No arithmetic overflows, and no call panics or runs forever.
 
 ### Where the proofs stop
@@ -179,7 +204,8 @@ is stopped early.
 - They're about the figures and verdicts that reach the Stet library, and the results that leave it.
   **None of the Go code is proved,** and it's Go that decides which answers count as timeouts.
 - They don't cover time or memory. `Allocate` waits for a planner that ignores its context.
-- That a finished search is given no more answers is **checked at run time**.
+- That a search that has finished or run out of checks is given no more answers is **checked at run
+  time**.
 
 ### What's only tested
 - That batches take far fewer checks than the limit above, also after a timeout.
@@ -193,6 +219,8 @@ is stopped early.
   - A refusal that comes after its check's deadline is a timeout, and so is a timeout error, however
     it's wrapped. Other errors that come in time reach the caller, with the plan so far.
   - If the caller's context ends during a check, the planner is told, and only a yes still counts.
+  - The planner is called once for each proposal, so never more often than the limit. A failure or
+    an ended context in the last allowed check is reported as it is with no limit.
   - Whenever it returns from a valid request, what's still owed and the gaps are in the plan or in
     the error, and never in both. A planner's panic reaches the caller, with neither.
   - Any number of goroutines may call `Allocate` at once.
