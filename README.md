@@ -146,6 +146,8 @@ one is refused with `ErrBadRequest`.
 - **But there's no plan if the planner has confirmed nothing by then,** since a plan is always a set
   that it confirmed. You get `ErrNothingConfirmed` and `Shortfalls(err)`, as on any day with no plan.
   The first check is of all that's wanted and fits, so a limit of 1 ends that way in any shortage.
+  Larger limits can too. Among 200 neighborhoods, a limit of 9 did when the planner couldn't reach
+  the worst served.
 - **A small limit can leave tankers idle,** even while a neighborhood is below the lifeline.
   `OutOfChecks` doesn't show a shortage.
 - If your planner fails or your context ends during the last allowed check, the plan, the stops and
@@ -153,10 +155,11 @@ one is refused with `ErrBadRequest`.
 
 ## What's proved
 These hold of the Stet library for every input and whatever the planner answers, even if the search
-is stopped early.
+is stopped early. A *proposal* is a set of loads that it hands to the Go code, for your planner to
+check.
 - A plan's loads are exactly a set that the planner confirmed, and no confirmed load is left out.
-  There's a plan if it confirmed any. A search only finishes with no plan once the set with no loads
-  has been refused, or has timed out twice, or once your limit on checks is reached.
+- There's a plan if the planner confirmed any set. The search only gives up without one at your limit
+  on checks, or once even the set with no loads has been refused or has timed out twice.
 - Nobody gets more than they can store, or a whole load more than they're owed.
 - Nobody gets a load ahead of a worse-served neighborhood that wants one and has room for it, unless
   the planner refused that one's next load, or it timed out. One that timed out is only passed by
@@ -166,8 +169,9 @@ is stopped early.
 - `Refused` means that the planner really answered "undeliverable" to that neighborhood's next load,
   in a set whose other loads were all ahead of it in line and are all in the plan. `TimedOut` means
   that one and the same such set timed out twice. Either way, the load was wanted and would have fit.
-- `RequestMet` and `StorageFull` are true too. One that's `HeldBack` is at or above the lifeline,
-  and a worse-served neighborhood is `TimedOut`. A finished search leaves nobody `Interrupted`.
+- `RequestMet` and `StorageFull` are true too. One that's `HeldBack` is at or above the lifeline
+  once its loads arrive, and a worse-served neighborhood is `TimedOut`. A finished search leaves
+  nobody `Interrupted`.
 - An empty tank is never called full: `StorageFull` means that there's water in it once the plan's
   loads have arrived. The stop is `TanksTooSmall` exactly when water is owed and the capacity is less
   than one load.
@@ -180,8 +184,8 @@ is stopped early.
 - A refusal is never forgotten: no later proposal has all the loads of a set that was refused.
 - The search ends. At the very worst it takes four checks for each load that's wanted and would fit,
   and two more.
-- No check is proposed once as many have been answered as your limit allows.
-- Given the same answers, a search with a limit proposes the same checks as one without, up to the
+- There are never more proposals than your limit on checks, counting second tries.
+- Given the same answers, a search with a limit makes the same proposals as one without, up to the
   limit. If it fits within the limit, its plan, shortfalls and gaps are exactly the same. If not,
   they're those of a search that's interrupted there, with `OutOfChecks` in place of `Interrupted`.
   Nobody is `OutOfChecks` before the limit is reached.
@@ -203,9 +207,9 @@ is stopped early.
 - They take each entry in the list to have tanks of its own. Only an exact repeat of a name is caught.
 - They're about the figures and verdicts that reach the Stet library, and the results that leave it.
   **None of the Go code is proved,** and it's Go that decides which answers count as timeouts.
+- They don't say how many loads a search has given out when it reaches your limit. It may be none.
 - They don't cover time or memory. `Allocate` waits for a planner that ignores its context.
-- That a search that has finished or run out of checks is given no more answers is **checked at run
-  time**.
+- The Go code mustn't pass on an answer once the search has ended. That's **checked at run time**.
 
 ### What's only tested
 - That batches take far fewer checks than the limit above, also after a timeout.
@@ -217,7 +221,8 @@ is stopped early.
   - Names reach the library byte for byte, even if they aren't UTF-8. Plans and shortfalls have them
     as they were when `Allocate` was called.
   - A refusal that comes after its check's deadline is a timeout, and so is a timeout error, however
-    it's wrapped. Other errors that come in time reach the caller, with the plan so far.
+    it's wrapped. Other errors that come in time reach the caller, with the plan so far. One that
+    comes late counts as a timeout, and isn't reported.
   - If the caller's context ends during a check, the planner is told, and only a yes still counts.
   - The planner is called once for each proposal, so never more often than the limit. A failure or
     an ended context in the last allowed check is reported as it is with no limit.
