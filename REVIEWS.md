@@ -53,3 +53,58 @@ The owner has already accepted these, and README.md warns of them. This is what 
 - **Halting.** With no lifeline, if every set with a load for the city's first neighborhood times
   out, nobody gets a load. With the lifeline, 796 of the 1,200 go out.
 - **Two spellings.** "Saidapet" and "Saidapet " (350, 20000, 0, 18000, 0) are sent 36,000 L in all.
+
+## 2027-01-08, second review, of commit fbc0832
+**No bug found** against SPEC.md, README.md or NOTES.md. The code is the same as in the first review,
+so its five cases are still open.
+
+### What I tried
+I called the release build from a Go module of my own, which isn't committed.
+- Planners that call a real HTTP server or a subprocess: timeouts in the handshake, the headers and
+  the body, dropped and refused connections, and a killed solver. No error became `Refused`.
+- 30,000 drawn days with four depots and unequal trips, and a planner that overwrites its slice. Loads
+  and refusals matched my own model, and loads were the same with every figure in milliliters.
+  Batches took more checks than asking about one load at a time on 12% of those days.
+- A year of shortage in cities where one neighborhood differs, with and without the lifeline.
+- Timeouts that come and go, and int64's largest value for capacities, requests and both limits.
+- 14,400 calls in each build, 16 at a time, under the CPU profiler, with threads that exit, planners
+  that panic or call `Goexit`, and names in mapped memory. The builds were plain, `-race`, `-asan`,
+  `cgocheck2`, `checkptr`, PIE, static and unoptimized. The plain one's resident memory didn't grow,
+  and it also ran with a stack limit of 64 KB. The demo runs in a folder with Tamil and a space in
+  its name.
+
+### For the owner to decide, worst first
+The figures, Old, New and the city are as in the first review. Cases 1, 2 and 4 follow the written
+rules exactly, but README.md doesn't warn of them.
+
+1. **With the lifeline, one liter in a tank can keep a neighborhood from ever getting a load.** Give
+   the city a fleet of 199, and let its first neighborhood always report at least 1 L stored, as from
+   water below the tap. In 365 days it gets **no load**, and every other gets 365. It ends `Refused`,
+   and owed 32,850,000 L. A fleet of 150 also gives it none. Those at exactly 0 L always go first, and
+   a shortfall only breaks an exact tie. With no lifeline, it gets 363 loads from the fleet of 199.
+   Should nearly dry count as a tie with dry?
+2. **With the lifeline, a large neighborhood can get a tenth as much per resident, and never catch
+   up.** Make the city's first neighborhood ten times as large, (18000, 1800000, 0, 900000, 0). Over
+   365 days with a fleet of 200, it gets 0.5 L per resident a day, and the others get 5. With a fleet
+   of 400, it's 5.5 and 9.8. With no lifeline, all get 4.8, or 9.6. Each dry neighborhood gets one load
+   before any gets two, whatever its size. Is that wanted when the fleet can't meet the lifeline?
+3. **With a limit on checks, a single passing timeout can idle most of the fleet, with no error.** The
+   city with a `CheckLimit` of 15 gets 1,200 loads. If only its second check times out, and every
+   other answer is true, it gets **230**. If only the third does, it gets 606. Nobody is cut off, as
+   they were in the first review's case 2. With no limit, all 1,200 go out.
+4. **A tank that holds exactly one load is `StorageFull` with 1 L in it.** (180, 9000, 1, 9000, 0),
+   which always reports that liter, gets no load in 30 days with tankers to spare. Its gap of 3,599 L
+   is right, but a dispatcher who reads "storage full" would think that it has water.
+5. **`errors.Is` can describe a planner's inner call of `Allocate`.** Take Old and New, and a planner
+   that refuses the first set, confirms up to 2 loads, and otherwise returns an inner call's
+   `ErrNothingConfirmed` or `ErrBadRequest`. The outer error matches that too, though the request is
+   good and there's a plan with 2 loads. A caller who tests the error, and not `plan == nil` as
+   README.md's example does, drops the plan and finds no `Shortfalls(err)`.
+
+More costs of the gaps that README.md names:
+- **Halting lasts.** With no lifeline, if every set with a load for the city's last neighborhood times
+  out, day 1 gets 199 loads and the next 29 days get none, with no error.
+- **Halting needs no lasting fault.** If a random tenth of the city's checks time out, 100 of 1,000
+  days get fewer than 1,200 loads, and as few as 793. With `PassOverTimeouts`, all get 1,200.
+- **The library's own work can overrun a deadline.** With 20,000 of the city's neighborhoods and a
+  planner that answers at once, a deadline of 2 s took 4.9 s. The city itself takes 2 ms.
