@@ -40,3 +40,12 @@ func TestOneLiterInATankDoesntCostAYearsWater(t *testing.T) {
 		t.Errorf("the first got %d loads, and the rest %d to %d", loads[0], slices.Min(loads[1:]), slices.Max(loads[1:]))
 	}
 }
+
+func TestALargeNeighborhoodKeepsUpOverAYear(t *testing.T) {
+	city := slices.Repeat([]Neighborhood{wardOf(1800)}, 200)
+	city[0] = wardOf(18000)
+	loads := loadsInAYear(t, city, 200)
+	if least, most := slices.Min(loads[1:]), slices.Max(loads[1:]); loads[0] != 3491 || least != 349 || most != 350 {
+		t.Errorf("the first got %d loads, and the rest %d to %d", loads[0], least, most)
+	}
+}
