@@ -177,6 +177,19 @@ pub fn next_in_line(request: Request, ceilings: [Loads], loads: [Loads]) -> Size
     }
   }
 
+  // A little water never costs a neighborhood its turn. While it has less than a quarter of its
+  // lifeline, no load goes to one that's better off once shortfalls are counted.
+  claim if result is some(next) {
+    chosen = request.neighborhoods[next]
+    every index, waiting in request.neighborhoods {
+      has = water(request, index, loads[index])
+      if loads[index] < ceilings[index] and 4 * has < request.lifeline * waiting.residents {
+        (water(request, next, loads[next]) - chosen.shortfall_liters) * waiting.residents
+          <= (has - waiting.shortfall_liters) * chosen.residents
+      }
+    }
+  }
+
   var next: Size? = none, least: Level? = none
   for index in 0..loads.size {
     invariant (next is none) == every done in 0..index { loads[done] == ceilings[done] }

@@ -1,6 +1,7 @@
 package fairloads_test
 
 import (
+	"math/rand/v2"
 	"slices"
 	"testing"
 
@@ -47,5 +48,29 @@ func TestALargeNeighborhoodKeepsUpOverAYear(t *testing.T) {
 	loads := loadsInAYear(t, city, 200)
 	if least, most := slices.Min(loads[1:]), slices.Max(loads[1:]); loads[0] != 3491 || least != 349 || most != 350 {
 		t.Errorf("the first got %d loads, and the rest %d to %d", loads[0], least, most)
+	}
+}
+
+// Each has under 1 liter per resident that it can't draw, and the fleet brings up to 3 a day. Together
+// that's less than a quarter of the lifeline, so the lifeline is no reason for anyone to fall behind.
+func TestADeepShortageIsSharedByResidentsWhateverTheSizesAndDregs(t *testing.T) {
+	random := rand.New(rand.NewPCG(1, 2))
+	for range 50 {
+		city, people := make([]Neighborhood, 10+random.IntN(10)), int64(0)
+		for i := range city {
+			city[i] = wardOf(900 + random.Int64N(1<<random.IntN(16)))
+			city[i].StoredLiters = random.Int64N(2) * random.Int64N(city[i].Residents)
+			people += city[i].Residents
+		}
+		trips := 1 + random.Int64N(3*people/9000)
+
+		var perResident []int64
+		for i, loads := range loadsInAYear(t, city, trips) {
+			perResident = append(perResident, loads*9000/city[i].Residents)
+		}
+		// They may differ by one load for the smallest, which is 10 liters each, and by the dregs.
+		if slices.Max(perResident)-slices.Min(perResident) > 10+1 {
+			t.Fatalf("%d trips for %+v: a year's liters per resident are %v", trips, city, perResident)
+		}
 	}
 }
