@@ -21,8 +21,8 @@ The owner has settled these:
 1. The loads that I dispatch are exactly a set that my planner confirmed.
 2. Nobody is sent more water than they can store.
 3. Each extra load goes to the worst-served neighborhood that can still take one. Those below the
-   lifeline are worse served than all others. Among them it's the one with the least water per
-   resident, and then the one with the larger earlier shortfall per resident.
+   lifeline are worse served than all others. Among them it's the one with the fewest whole quarters
+   of its lifeline, and among those the worst served once shortfalls are counted.
 4. I'm told of a shortage only when my planner really refused that load, and never because a check
    timed out.
 5. Water that a neighborhood asked for is either delivered or carried forward, for every valid

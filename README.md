@@ -70,8 +70,9 @@ Velachery: 2 loads, refused by the planner, 7000 L short, 0 L below the lifeline
 ```
 
 ## How it decides
-- **Order.** The next load goes to the worst served. That's anyone below the lifeline, if you set
-  one, and then whoever has the least (stored + allocated − shortfall) / residents.
+- **Order.** The next load goes to the worst served. That's whoever has the least
+  (stored + allocated − shortfall) / residents, and in a tie the one that's listed first. If you set
+  a lifeline, those below it come before all others, starting with the fewest whole quarters of it.
 - **Limits.** A neighborhood gets at most its request plus its shortfall, rounded up to whole loads,
   and only loads that fit in its tanks now. What it doesn't get is its next `ShortfallLiters`.
 - **Requests are trusted,** so work them all out by one standard, such as liters per resident. In a
@@ -113,26 +114,29 @@ In a long shortage, old shortfalls outweigh today's thirst. To prevent that, set
 `LifelineLitersPerResident`. A neighborhood is *below the lifeline* while its stored water and its
 loads so far come to less than that times its residents. Exactly at it isn't below, and shortfalls
 don't count. At 0, which is the default, nobody is below it.
-- **Those below it go first,** starting with the least (stored + allocated) / residents. A tie goes
-  to the larger earlier shortfall per resident, and then to the one that's listed first. Each joins
+- **Those below it go first,** starting with the fewest *whole quarters* of their own lifeline in
+  stored water and loads so far: 0, 1, 2 or 3. Exactly a quarter counts as one, a quarter isn't
+  rounded to whole liters, and shortfalls don't count toward it. A tie goes by the ordinary order
+  above, where they do count. Quarters are counted again after each load, and each neighborhood joins
   the others as soon as a load brings it up to the lifeline.
 - **It doesn't raise anyone's limit.** What's owed and what fits still limit the loads. One that's
   below it and can't take a load, or is refused one, holds nobody up.
 - **They go on after a timeout.** Once a single load has timed out twice, the others that are below
   the lifeline go on in order, until each reaches it or is stopped. A further refusal, or a load that
   times out twice, stops only its own neighborhood. Nobody at or above it gets another load, unless
-  you set `PassOverTimeouts`.
+  you set `PassOverTimeouts`. So a planner that keeps timing out can cost two checks or more for each
+  one below the lifeline. Set a `CheckLimit`, or give your context a deadline, to limit the search.
 - **`LifelineGapLiters`** is how far a neighborhood is still below it once the plan's loads arrive,
   or 0. Use it to send cans and small trucks. It's never added to a shortfall, and doesn't show that
   tankers were short.
 - **A bad lifeline** is refused with `ErrBadRequest`: one that's negative, or whose product with a
   neighborhood's residents doesn't fit in an int64. The error names the first such neighborhood.
 
-It has two limits:
-- If there aren't loads enough for every dry neighborhood to have one, a newcomer can still wait a
-  long time, since ties go to the larger shortfall.
-- A planner that keeps timing out can now cost two checks or more for each neighborhood below the
-  lifeline. Set a `CheckLimit`, or give your context a deadline, to limit the whole search.
+This order has two limits:
+- Water that can't be drawn still counts if you report it. A quarter of the lifeline of it can keep a
+  neighborhood waiting, so leave it out of both `StoredLiters` and `CapacityLiters`.
+- If there aren't loads enough to bring everyone up to one quarter, a newcomer can wait a long time,
+  unless you start it with a shortfall per resident like the others'.
 
 ## Limiting the checks
 Loads are often final long before the search ends, since it goes on to ask about each neighborhood's
@@ -164,6 +168,8 @@ check.
 - Nobody gets a load ahead of a worse-served neighborhood that wants one and has room for it, unless
   the planner refused that one's next load, or it timed out. One that timed out is only passed by
   loads for those below the lifeline, unless you chose to pass over it.
+- While a neighborhood with less than a quarter of its lifeline is still in line, the next load never
+  goes to one that has more water per resident once shortfalls are counted.
 - Nobody at or above the lifeline gets a load while a neighborhood below it is owed one and has room,
   unless the planner refused that load, or it timed out and you chose to pass over it.
 - `Refused` means that the planner really answered "undeliverable" to that neighborhood's next load,
@@ -215,6 +221,8 @@ check.
 - That batches take far fewer checks than the limit above, also after a timeout.
 - That the loads equal those of a plain model that asks about one load at a time. So do the stops,
   shortfalls and gaps, also when some checks always time out.
+- That a year of deep shortage, with a lifeline, is shared evenly per resident, whatever the
+  neighborhoods' sizes, and even if some always report a little water.
 - Which reason is given for a rejected figure.
 - The Go package:
   - Figures of every size reach the library and come back exactly, judged by a second plain model.

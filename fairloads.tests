@@ -275,7 +275,7 @@ fn can_deliver(town: [Place], fleet_hours: Int, loads: [Loads]) -> Bool {
 fn model_loads(town: [Place], fleet_hours: Int, lifeline: Int) -> List<Loads> {
   var loads = List.filled(town.size, Loads(0))
   loop {
-    var worst: Size? = none, least = (2, 0.0, 0.0)
+    var worst: Size? = none, least = (5, 0.0)
     for index, place in town {
       delivered = loads[index] * load_liters
       if delivered + load_liters > place.room { continue }
@@ -283,13 +283,10 @@ fn model_loads(town: [Place], fleet_hours: Int, lifeline: Int) -> List<Loads> {
 
       var more = copy loads
       more[index] += 1
-      residents = F64(place.residents)
-      rank = if place.stored + delivered < lifeline * place.residents {
-        (0, F64(place.stored + delivered) / residents, F64(-place.shortfall) / residents)
-      } else {
-        (1, F64(place.stored + delivered - place.shortfall) / residents, 0.0)
-      }
-
+      water = place.stored + delivered
+      lifeline_liters = lifeline * place.residents
+      quarters = if water < lifeline_liters { 4 * water / lifeline_liters } else { 4 }
+      rank = (quarters, F64(water - place.shortfall) / F64(place.residents))
       if rank < least and can_deliver(town, fleet_hours, more) {
         worst = index
         least = rank

@@ -1,5 +1,5 @@
-// The order in which loads are handed out: the least water per resident goes first. Those below the
-// lifeline go ahead of all others, and their shortfalls only break ties.
+// The order in which loads are handed out: the fewest whole quarters of the lifeline go first, and
+// then the least water per resident, once shortfalls are counted.
 //
 // `loads` is what each neighborhood has so far, and `ceilings` is the most that each may have.
 
@@ -20,23 +20,29 @@ pub spec fn is_below_lifeline(request: Request, index: Int, loads: Int) -> Bool 
   water(request, index, loads) < request.lifeline * request.neighborhoods[index].residents
 }
 
+// How many whole quarters of its lifeline that water makes. All who aren't below it have four.
+spec fn quarters(request: Request, index: Int, loads: Int) -> Int {
+  require 0 <= index < request.neighborhoods.size
+
+  if not is_below_lifeline(request, index, loads) { return 4 }
+  lifeline_liters = request.lifeline * request.neighborhoods[index].residents
+  [1, 2, 3].count(quarter => 4 * water(request, index, loads) >= quarter * lifeline_liters)
+}
+
 // Whether `a` with `a_loads` is worse served than `b` with `b_loads`, or is served just as well and
 // isn't listed later. Each side is multiplied by the other's residents, to compare per resident.
 pub spec fn goes_first(request: Request, a: Int, a_loads: Int, b: Int, b_loads: Int) -> Bool {
   require 0 <= a < request.neighborhoods.size, 0 <= b < request.neighborhoods.size
 
-  is_a_below = is_below_lifeline(request, a, a_loads)
-  if is_a_below != is_below_lifeline(request, b, b_loads) { return is_a_below }
+  a_quarters = quarters(request, a, a_loads)
+  b_quarters = quarters(request, b, b_loads)
+  if a_quarters != b_quarters { return a_quarters < b_quarters }
 
   a_water = water(request, a, a_loads) * request.neighborhoods[b].residents
   b_water = water(request, b, b_loads) * request.neighborhoods[a].residents
   a_owed = request.neighborhoods[a].shortfall_liters * request.neighborhoods[b].residents
   b_owed = request.neighborhoods[b].shortfall_liters * request.neighborhoods[a].residents
-  if is_a_below {
-    a_water < b_water or (a_water == b_water and (a_owed > b_owed or (a_owed == b_owed and a <= b)))
-  } else {
-    a_water - a_owed < b_water - b_owed or (a_water - a_owed == b_water - b_owed and a <= b)
-  }
+  a_water - a_owed < b_water - b_owed or (a_water - a_owed == b_water - b_owed and a <= b)
 }
 
 // Whether every load in `loads` went to a neighborhood that was then worse served than `waiting`
@@ -137,18 +143,21 @@ proof fn one_fair_set(request: Request, ceilings: [Loads], a: [Loads], b: [Loads
   fair_sets_nest(request, ceilings, a, b)
 }
 
-// Water per resident. It's kept as a fraction, since rounding could put two in the wrong order.
-data Level { is_below_lifeline: Bool, liters: Int, shortfall_liters: Int, residents: Int }
+// A place in line. Water less shortfall, per resident, is kept as a fraction, since rounding could
+// put two in the wrong order.
+data Level { quarters: Int, liters: Int, residents: Int }
 
 fn Level.is_below(self, other: Level) -> Bool {
-  if @is_below_lifeline != other.is_below_lifeline { return @is_below_lifeline }
-  left = i128(@liters) * i128(other.residents)
-  right = i128(other.liters) * i128(@residents)
-  if left > right { return false }
-  left < right
-    or (@is_below_lifeline
-      and i128(@shortfall_liters) * i128(other.residents)
-        > i128(other.shortfall_liters) * i128(@residents))
+  if @quarters != other.quarters { return @quarters < other.quarters }
+  i128(@liters) * i128(other.residents) < i128(other.liters) * i128(@residents)
+}
+
+fn whole_quarters(liters: Int, lifeline_liters: Int) -> Int {
+  if liters >= lifeline_liters { return 4 }
+  fourfold = 4 * i128(liters)
+  if fourfold < lifeline_liters { return 0 }
+  if fourfold < 2 * i128(lifeline_liters) { return 1 }
+  if fourfold < 3 * i128(lifeline_liters) { 2 } else { 3 }
 }
 
 fn level(request: Request, index: Size, loads: Loads) -> Level {
@@ -156,11 +165,9 @@ fn level(request: Request, index: Size, loads: Loads) -> Level {
 
   neighborhood = request.neighborhoods[index]
   in_tanks = neighborhood.stored_liters + loads * request.load_liters
-  is_below = in_tanks < request.lifeline * neighborhood.residents
   Level {
-    is_below_lifeline: is_below,
-    liters: if is_below { in_tanks } else { in_tanks - neighborhood.shortfall_liters },
-    shortfall_liters: neighborhood.shortfall_liters,
+    quarters: whole_quarters(in_tanks, request.lifeline * neighborhood.residents),
+    liters: in_tanks - neighborhood.shortfall_liters,
     residents: neighborhood.residents,
   }
 }

@@ -49,12 +49,21 @@ test "one below the lifeline goes ahead of any shortfall, until it's exactly at 
   expect raise(request, [9, 9], [0, 0], 3) == [1, 2]
 }
 
-test "below the lifeline, a shortfall only breaks a tie" {
+test "within a quarter of the lifeline, a shortfall counts against stored water" {
   request =
     city(1_000, [(200, 0, 300), (100, 0, 200), (100, 1, 900_000), (100, 0, 150)], lifeline: 99)
   ceilings = List.filled(4, Loads(9))
-  expect [1, 2, 3].map(count => raise(request, ceilings, [0, 0, 0, 0], count))
-    == [[0, 1, 0, 0], [1, 1, 0, 0], [1, 1, 0, 1]]
+  expect [3, 4, 5, 6].map(count => raise(request, ceilings, [0, 0, 0, 0], count))
+    == [[0, 0, 3, 0], [0, 1, 3, 0], [1, 1, 3, 0], [1, 1, 3, 1]]
+}
+
+// The lifeline is 101 liters, so its quarters end at 25.25, 50.5 and 75.75.
+test "fewer quarters go ahead of any shortfall, and a quarter isn't rounded" {
+  (least, most) = each((0, 25), (26, 50), (51, 75), (76, 100))
+  same = city(1, [(101, least, 0), (101, most, 900_000)], lifeline: 1)
+  one_more = city(1, [(101, least, 0), (101, most + 1, 900_000)], lifeline: 1)
+  expect next_in_line(same, [1, 1], [0, 0]) == 1
+  expect next_in_line(one_more, [1, 1], [0, 0]) == 0
 }
 
 test "at or above the lifeline, a shortfall breaks no tie" {

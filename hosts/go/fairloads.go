@@ -34,15 +34,16 @@ type Request struct {
 }
 
 // A Neighborhood is served as well as its stored and delivered water, less its shortfall, divided
-// by its residents. But those below the lifeline are worse served than all others, and among them a
-// shortfall only breaks a tie.
+// by its residents. But those below the lifeline are worse served than all others, and among them
+// that only decides between those with equally many whole quarters of their lifelines.
 type Neighborhood struct {
 	// Name labels it in the plan and in errors. No two may be exactly the same, unless they're empty.
 	Name      string
 	Residents int64
 	// CapacityLiters is what its tanks hold when they're full.
 	CapacityLiters int64
-	// StoredLiters is what's in its tanks now.
+	// StoredLiters is what's in its tanks now. Leave water that can't be drawn out of both this and
+	// CapacityLiters.
 	StoredLiters int64
 	// RequestedLiters is what it newly asks for. Don't add its shortfall, which is counted anyway.
 	RequestedLiters int64

@@ -14,6 +14,7 @@ import (
 var (
 	oldWard = Neighborhood{"Old", 900, 200000, 54000, 36000, 900000}
 	newWard = Neighborhood{"New", 900, 90000, 0, 36000, 0}
+	dryWard = Neighborhood{"Dry", 1800, 180000, 0, 90000, 81000}
 	wardJ   = Neighborhood{"J", 900, 90000, 1000, 36000, 0}
 	wardK   = Neighborhood{"K", 1 << 62, 90000, 0, 9000, 0}
 )
@@ -107,7 +108,7 @@ func TestExactlyAtTheLifelineIsntBelowIt(t *testing.T) {
 	expectPlan(t, plan, err, Plan{{"Old", 1, Refused, 927000, 0}, {"New", 0, Refused, 36000, 0}})
 }
 
-func TestBelowTheLifelineTheLeastWaterGoesFirst(t *testing.T) {
+func TestBelowTheLifelineTheFewestQuartersGoFirst(t *testing.T) {
 	request := withLifeline(20,
 		Neighborhood{"A", 1800, 90000, 0, 72000, 0},
 		Neighborhood{"B", 900, 90000, 9000, 36000, 500000},
@@ -131,6 +132,59 @@ func TestBelowTheLifelineATieGoesToTheLargerShortfallPerResident(t *testing.T) {
 
 	plan, err = Allocate(t.Context(), request, fleet(2))
 	expectPlan(t, plan, err, Plan{{"C", 1, Refused, 81000, 27000}, d, e})
+}
+
+// expectFirstInLine expects a fleet of one to go to the neighborhood with this name.
+func expectFirstInLine(t *testing.T, request Request, name string) {
+	t.Helper()
+	plan, err := Allocate(t.Context(), request, fleet(1))
+	if err != nil || !slices.ContainsFunc(plan, func(s Share) bool { return s.Name == name && s.Loads == 1 }) {
+		t.Errorf("%v: got %v and error %v, want a load for %s", request.Neighborhoods, plan, err, name)
+	}
+}
+
+func TestWithinAQuarterALiterStoredIsWorthALiterOfShortfall(t *testing.T) {
+	damp := Neighborhood{"Damp", 1800, 180000, 1, 90000, 90000}
+	plan, err := Allocate(t.Context(), withLifeline(20, damp, dryWard), fleet(1))
+	expectPlan(t, plan, err, Plan{{"Damp", 1, Refused, 171000, 26999}, {"Dry", 0, Refused, 171000, 36000}})
+
+	damp.ShortfallLiters = 81001
+	expectFirstInLine(t, withLifeline(20, damp, dryWard), "Damp")
+	damp.ShortfallLiters = 81000
+	expectFirstInLine(t, withLifeline(20, damp, dryWard), "Dry")
+}
+
+func TestExactlyAQuarterCountsAsOne(t *testing.T) {
+	for _, stored := range []int64{0, 9000, 18000, 27000} {
+		a := Neighborhood{"A", 1800, 180000, stored + 8999, 90000, 900000}
+		b := Neighborhood{"B", 1800, 180000, stored, 90000, 81000}
+		expectFirstInLine(t, withLifeline(20, a, b), "A")
+		a.StoredLiters++
+		expectFirstInLine(t, withLifeline(20, a, b), "B")
+	}
+}
+
+func TestQuartersAreCountedAgainAfterEachLoad(t *testing.T) {
+	request := withLifeline(20, Neighborhood{"Large", 18000, 1800000, 0, 900000, 900000}, dryWard)
+	large := Share{"Large", 10, Refused, 1710000, 270000}
+	plan, err := Allocate(t.Context(), request, fleet(10))
+	expectPlan(t, plan, err, Plan{large, {"Dry", 0, Refused, 171000, 36000}})
+
+	plan, err = Allocate(t.Context(), request, fleet(11))
+	expectPlan(t, plan, err, Plan{large, {"Dry", 1, Refused, 162000, 27000}})
+}
+
+func TestAQuarterIsntRoundedAtAnySize(t *testing.T) {
+	c := Neighborhood{"C", 1001, 90000, 1251, 9000, 900000}
+	expectFirstInLine(t, withLifeline(5, c, dryWard), "C")
+	c.StoredLiters++
+	expectFirstInLine(t, withLifeline(5, c, dryWard), "Dry")
+
+	k := Neighborhood{"K", math.MaxInt64, 1 << 62, 1<<61 - 1, 9000, 1 << 62}
+	d := Neighborhood{"D", 1800, 180000, 0, 90000, 0}
+	expectFirstInLine(t, withLifeline(1, k, d), "K")
+	k.StoredLiters++
+	expectFirstInLine(t, withLifeline(1, k, d), "D")
 }
 
 // unless gives this verdict on every set with a load for one neighborhood, and asks others about the rest.

@@ -37,11 +37,12 @@ func modelPlan(request Request, planner Planner) Plan {
 			case isHalted && plan[i].LifelineGapLiters == 0:
 				plan[i].Stop = HeldBack
 			default:
-				perResident := func(liters int64) *big.Rat { return big.NewRat(liters, n.Residents) }
-				rank := []*big.Rat{big.NewRat(1, 1), perResident(n.StoredLiters - n.ShortfallLiters)}
+				quarters := big.NewInt(4) // This is more than any that's below the lifeline has.
 				if plan[i].LifelineGapLiters > 0 {
-					rank = []*big.Rat{big.NewRat(0, 1), perResident(n.StoredLiters), perResident(-n.ShortfallLiters)}
+					quarters.Mul(big.NewInt(4), big.NewInt(n.StoredLiters))
+					quarters.Div(quarters, big.NewInt(request.LifelineLitersPerResident*n.Residents))
 				}
+				rank := []*big.Rat{new(big.Rat).SetInt(quarters), big.NewRat(n.StoredLiters-n.ShortfallLiters, n.Residents)}
 				if least == nil || slices.CompareFunc(rank, least, (*big.Rat).Cmp) < 0 {
 					worst, least = i, rank
 				}
