@@ -86,7 +86,7 @@ Velachery: 2 loads, refused by the planner, 7000 L short, 0 L below the lifeline
 - **Checks.** If everything can be delivered, that takes one check. Otherwise loads are tried in
   batches, and each refused neighborhood costs at least one check. Sharing 10,000 loads among 200
   wards took 165 checks when only the fleet's size was the limit, and about 1,750 when each ward had
-  a limit of its own. The library's own time grows with loads × neighborhoods, and was 8 ms there.
+  a limit of its own. The library's own time grows with loads × neighborhoods, and was 6 ms there.
 - **Timeouts.** A batch that times out is split. If the check of a single load times out twice, no
   more loads are added, since that neighborhood may still be next. The one exception is for others
   that are below the lifeline. Set `PassOverTimeouts` to go on with all the others. Do that if your

@@ -172,9 +172,22 @@ fn level(request: Request, index: Size, loads: Loads) -> Level {
   }
 }
 
+// One that's listed later goes first exactly when its level is lower.
+proof fn levels_give_the_order(request: Request, loads: [Loads], earlier: Size, later: Size) {
+  require earlier < later < loads.size, loads.size == request.neighborhoods.size
+  require has_room_for(request, earlier, loads[earlier]), has_room_for(request, later, loads[later])
+
+  spec is_lower =
+    level(request, later, loads[later]).is_below(level(request, earlier, loads[earlier]))
+
+  claim is_lower == goes_first(request, later, loads[later], earlier, loads[earlier])
+  claim is_lower != goes_first(request, earlier, loads[earlier], later, loads[later])
+}
+
 // The worst-served neighborhood that's below its ceiling.
-pub fn next_in_line(request: Request, ceilings: [Loads], loads: [Loads]) -> Size? {
-  proved require fits(request, ceilings, loads)
+fn next_in_line(request: Request, ceilings: [Loads], loads: [Loads], levels: [Level]) -> Size? {
+  proved require fits(request, ceilings, loads) and levels.size == loads.size
+  proved require every index, has in loads { levels[index] == level(request, index, has) }
   claim (result is none) == every index in 0..loads.size { loads[index] == ceilings[index] }
   claim if result is some(next) {
     next < loads.size and loads[next] < ceilings[next] and every other in 0..loads.size {
@@ -197,7 +210,7 @@ pub fn next_in_line(request: Request, ceilings: [Loads], loads: [Loads]) -> Size
     }
   }
 
-  var next: Size? = none, least: Level? = none
+  var next: Size? = none
   for index in 0..loads.size {
     invariant (next is none) == every done in 0..index { loads[done] == ceilings[done] }
     invariant if next is some(best) {
@@ -208,23 +221,17 @@ pub fn next_in_line(request: Request, ceilings: [Loads], loads: [Loads]) -> Size
       }
     }
 
-    invariant if next is some(best) {
-      least == level(request, best, loads[best])
-    } else {
-      least is none
-    }
-
     if loads[index] == ceilings[index] { continue }
-    candidate = level(request, index, loads[index])
-    prove if next is some(best) and least is some(lowest) {
-      candidate.is_below(lowest) == goes_first(request, index, loads[index], best, loads[best])
-        and candidate.is_below(lowest)
-          != goes_first(request, best, loads[best], index, loads[index])
+    prove if next is some(best) {
+      is_lower = levels[index].is_below(levels[best])
+      is_lower == goes_first(request, index, loads[index], best, loads[best])
+        and is_lower != goes_first(request, best, loads[best], index, loads[index])
+    } by {
+      if next is some(best) { levels_give_the_order(request, loads, best, index) }
     }
 
-    if least is some(lowest) and not candidate.is_below(lowest) { continue }
+    if next is some(best) and not levels[index].is_below(levels[best]) { continue }
     next = index
-    least = candidate
   }
 
   next
@@ -243,8 +250,10 @@ pub fn raise(request: Request, ceilings: [Loads], loads: [Loads], count: i128) -
   }
 
   var raised = copy loads, left = count
-  while left > 0 and next_in_line(request, ceilings, raised) is some(next) {
+  var levels = List.filled_by(loads.size, index => level(request, index, loads[index]))
+  while left > 0 and next_in_line(request, ceilings, raised, levels) is some(next) {
     raised[next] += 1
+    levels[next] = level(request, next, raised[next])
     left -= 1
   }
 

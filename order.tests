@@ -15,7 +15,7 @@ fn city(load_liters: Int, figures: [(Int, Int, Int)], lifeline: Int = 0) -> Requ
 
 test "water is counted per resident" {
   request = city(1_000, [(100, 1_000, 0), (1_000, 5_000, 0)])
-  expect next_in_line(request, [9, 9], [0, 0]) == 1
+  expect raise(request, [9, 9], [0, 0], 1) == [0, 1]
   expect raise(request, [9, 9], [0, 0], 5) == [0, 5]
   expect raise(request, [9, 9], [0, 0], 6) == [1, 5]
 }
@@ -34,13 +34,13 @@ test "a tie goes to the one that's listed first" {
 test "nobody is raised past their ceiling" {
   request = city(1_000, [(100, 0, 0), (100, 9_000, 0)])
   expect raise(request, [2, 3], [0, 0], 99) == [2, 3]
-  expect next_in_line(request, [2, 3], [2, 3]) is none
+  expect raise(request, [2, 3], [2, 3], 1) == [2, 3]
 }
 
 test "levels that a float couldn't tell apart are still in order" {
   huge = Int.max_value()
   request = city(1, [(huge, huge - 1, 0), (huge - 1, huge - 2, 0)])
-  expect next_in_line(request, [1, 1], [0, 0]) == 1
+  expect raise(request, [1, 1], [0, 0], 1) == [0, 1]
 }
 
 test "one below the lifeline goes ahead of any shortfall, until it's exactly at it" {
@@ -62,19 +62,19 @@ test "fewer quarters go ahead of any shortfall, and a quarter isn't rounded" {
   (least, most) = each((0, 25), (26, 50), (51, 75), (76, 100))
   same = city(1, [(101, least, 0), (101, most, 900_000)], lifeline: 1)
   one_more = city(1, [(101, least, 0), (101, most + 1, 900_000)], lifeline: 1)
-  expect next_in_line(same, [1, 1], [0, 0]) == 1
-  expect next_in_line(one_more, [1, 1], [0, 0]) == 0
+  expect raise(same, [1, 1], [0, 0], 1) == [0, 1]
+  expect raise(one_more, [1, 1], [0, 0], 1) == [1, 0]
 }
 
 test "at or above the lifeline, a shortfall breaks no tie" {
   request = city(1_000, [(100, 2_000, 0), (100, 3_000, 1_000)], lifeline: each(0, 20))
-  expect next_in_line(request, [9, 9], [0, 0]) == 0
+  expect raise(request, [9, 9], [0, 0], 1) == [1, 0]
 }
 
 test "below the lifeline too, what a float couldn't tell apart is in order" {
   huge = Int.max_value()
   by_water = city(1, [(huge, huge - 1, 0), (huge - 1, huge - 2, 0)], lifeline: 1)
   by_shortfall = city(1, [(huge - 1, 0, huge - 2), (huge, 0, huge - 1)], lifeline: 1)
-  expect next_in_line(by_water, [1, 1], [0, 0]) == 1
-  expect next_in_line(by_shortfall, [1, 1], [0, 0]) == 1
+  expect raise(by_water, [1, 1], [0, 0], 1) == [0, 1]
+  expect raise(by_shortfall, [1, 1], [0, 0], 1) == [0, 1]
 }
