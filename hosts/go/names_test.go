@@ -29,7 +29,7 @@ func expectBadRequest(t *testing.T, request Request, message string) {
 		checks++
 		return Deliverable, nil
 	})
-	if !errors.Is(err, ErrBadRequest) || err.Error() != "fairloads: bad request: "+message {
+	if !errors.Is(err, ErrBadRequest) || errors.Is(err, ErrNothingConfirmed) || err.Error() != "fairloads: bad request: "+message {
 		t.Fatalf("got %v and error %v, want the error %s", plan, err, message)
 	}
 	if checks != 0 || plan != nil || Shortfalls(err) != nil {

@@ -4,6 +4,7 @@ import (
 	"context"
 	"errors"
 	"fmt"
+	"os"
 	"slices"
 	"testing"
 
@@ -46,5 +47,58 @@ func TestAnInnerBadRequestAtTheFirstCheckIsNothingConfirmed(t *testing.T) {
 	}
 	if errors.Is(err, ErrBadRequest) {
 		t.Errorf("%q tests as a bad request", err)
+	}
+}
+
+// An alias wraps nothing, but says that it is each of these errors. Comparing two with == panics.
+type alias []error
+
+func (a alias) Error() string        { return "no routes" }
+func (a alias) Is(target error) bool { return slices.Contains(a, target) }
+
+func TestAnErrorDescribesItsOwnCallAndKeepsThePlannersOtherCauses(t *testing.T) {
+	nothingConfirmed, badRequest := innerErrors(t.Context())
+	own := &os.LinkError{Op: "rename", Old: "routes.tmp", New: "routes", Err: errDown}
+	_, twoCallsDown := Allocate(t.Context(), thePair(), failsAtOnce(errors.Join(badRequest, own)))
+	var reasons []error
+	for _, cause := range []error{
+		own, ErrNothingConfirmed, ErrBadRequest, nothingConfirmed, badRequest, twoCallsDown,
+		errors.Join(nothingConfirmed, own, badRequest), alias{ErrNothingConfirmed, ErrBadRequest, errDown},
+	} {
+		reasons = append(reasons, everyWrapping(cause, 3)...)
+	}
+
+	for _, reason := range reasons {
+		for answers := range len(sixChecks) {
+			checks, isConfirmed := 0, false
+			plan, err := Allocate(t.Context(), withLifeline(20, oldWard, newWard), func(ctx context.Context, loads []int64) (Verdict, error) {
+				if checks++; checks > answers {
+					return 0, reason
+				}
+				isConfirmed = isConfirmed || total(loads) <= 5
+				return fleet(5)(ctx, loads)
+			})
+			if errors.Is(err, ErrBadRequest) || errors.Is(err, ErrNothingConfirmed) == isConfirmed {
+				t.Fatalf("after %d answers and with the plan %v, %q tests as another call's error", answers, plan, err)
+			}
+
+			message := "fairloads: the planner failed: " + reason.Error()
+			if !isConfirmed {
+				message += "\nfairloads: the planner confirmed no set of loads"
+			}
+			if err.Error() != message {
+				t.Fatalf("got the message %q, want %q", err, message)
+			}
+			for _, cause := range []error{reason, own, errDown, nothingConfirmed, badRequest, os.ErrNotExist, alias{}} {
+				isOther := cause != ErrNothingConfirmed && cause != ErrBadRequest
+				if isOther && errors.Is(err, cause) != errors.Is(reason, cause) {
+					t.Fatalf("%q and the planner's error differ on whether they're %q", err, cause)
+				}
+			}
+			var got, want *os.LinkError
+			if errors.As(err, &got) != errors.As(reason, &want) || got != want {
+				t.Fatalf("%q holds %v, want %v", err, got, want)
+			}
+		}
 	}
 }
