@@ -35,6 +35,8 @@ The owner has settled these:
 10. My planner is never called more often than my limit on checks. Every call counts, including a
     second try after a timeout.
 11. A search that fits within my limit gives exactly what it gives without one.
+12. An error tests as "bad request" exactly when my own request was refused, and as "nothing
+    confirmed" exactly when my planner confirmed nothing for a valid one.
 
 ## Other rules
 - Of two neighborhoods that are equally badly served, the one that's listed first goes first.
@@ -42,6 +44,8 @@ The owner has settled these:
 - A neighborhood is only stopped for a timeout when the same check has timed out twice.
 - An error from the planner is a timeout if any error inside it is one. EAGAIN isn't one, though Go
   calls it so.
+- If a planner's error holds `ErrBadRequest` or `ErrNothingConfirmed`, its other causes are found by
+  `errors.Is` and `errors.As`, but not by unwrapping it by hand.
 - Of several repeated names, the error gives the one that's met again first: in A, B, B, A, that's B.
   A bad figure in the load size or any neighborhood is reported ahead of any repeat. A bad lifeline
   comes after those, and a negative limit on checks is reported only if nothing else is wrong.

@@ -97,6 +97,9 @@ Velachery: 2 loads, refused by the planner, 7000 L short, 0 L below the lifeline
   `ShortfallLiters`, in the request's order. That's its request plus its earlier shortfall, so don't
   add either again. Beside it is its `LifelineGapLiters`, from stored water alone. The list is nil
   for a bad request, and for an error that comes with a plan.
+- **Errors.** With `errors.Is`, `ErrBadRequest` and `ErrNothingConfirmed` describe only the call that
+  you made, even if your planner returns the error of an allocation of its own. `errors.Is` and
+  `errors.As` still find any other cause in your planner's error.
 
 | `Stop` | Why it didn't get another load |
 |-|-|
@@ -231,6 +234,8 @@ check.
   - A refusal that comes after its check's deadline is a timeout, and so is a timeout error, however
     it's wrapped. Other errors that come in time reach the caller, with the plan so far. One that
     comes late counts as a timeout, and isn't reported.
+  - An error tests as `ErrBadRequest` exactly when your own request was refused, and as
+    `ErrNothingConfirmed` exactly when your planner confirmed nothing for a valid one.
   - If the caller's context ends during a check, the planner is told, and only a yes still counts.
   - The planner is called once for each proposal, so never more often than the limit. A failure or
     an ended context in the last allowed check is reported as it is with no limit.

@@ -123,6 +123,8 @@ const (
 	OutOfChecks Stop = "out of checks"
 )
 
+// An error from Allocate only tests as one of these if it's true of that call, whatever the planner's
+// error holds.
 var (
 	// ErrBadRequest is wrapped by an error that says which figure is wrong, or which name is repeated.
 	ErrBadRequest = errors.New("fairloads: bad request")
@@ -204,12 +206,31 @@ func check(ctx context.Context, planner Planner, loads []int64, timeout time.Dur
 	case ended(ctx) != nil || isTimeout(err):
 		return Unknown, nil
 	case err != nil:
-		return 0, fmt.Errorf("fairloads: the planner failed: %w", err)
+		return 0, plannerFailed(err)
 	case !isVerdict:
 		return 0, fmt.Errorf("fairloads: the planner answered %d, which isn't a Verdict", verdict)
 	}
 	return verdict, nil
 }
+
+// plannerFailed wraps the planner's error, which may come from another call of Allocate.
+func plannerFailed(reason error) error {
+	err := fmt.Errorf("fairloads: the planner failed: %w", reason)
+	if errors.Is(err, ErrBadRequest) || errors.Is(err, ErrNothingConfirmed) {
+		return &nestedError{err}
+	}
+	return err
+}
+
+// A nestedError has all of an error's causes but ErrBadRequest and ErrNothingConfirmed. It can't have
+// an Unwrap, since errors.Is would follow that to them.
+type nestedError struct{ error }
+
+func (e *nestedError) Is(target error) bool {
+	return target != ErrBadRequest && target != ErrNothingConfirmed && errors.Is(e.error, target)
+}
+
+func (e *nestedError) As(target any) bool { return errors.As(e.error, target) }
 
 // ended is ctx.Err, except that it doesn't wait for the context's timer to fire. A planner that
 // watches the deadline on its own clock can give up just before that.
