@@ -1,6 +1,8 @@
 package fairloads_test
 
 import (
+	"bytes"
+	"io/fs"
 	"os"
 	"os/exec"
 	"path/filepath"
@@ -60,4 +62,20 @@ func TestTheReadmesExampleRunsFromAVendoredCopyAlone(t *testing.T) {
 	if want := readmeBlock(t, "text"); got != want {
 		t.Errorf("it printed %q, want %q", got, want)
 	}
+}
+
+// Another compiler, or other flags, may need a file that this machine's build doesn't.
+func TestAVendoredCopyHasAllOfTheBuiltLibrary(t *testing.T) {
+	vendored := filepath.Join(vendoredExample(t), "vendor", "fairloads")
+	must(t, filepath.WalkDir("lib", func(path string, entry fs.DirEntry, err error) error {
+		if err != nil || entry.IsDir() {
+			return err
+		}
+		want, err := os.ReadFile(path)
+		must(t, err)
+		if got, err := os.ReadFile(filepath.Join(vendored, path)); err != nil || !bytes.Equal(got, want) {
+			t.Errorf("%s wasn't vendored", path)
+		}
+		return nil
+	}))
 }
