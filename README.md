@@ -18,6 +18,9 @@ To use it from your own module, with the path of this folder for DIR:
 
     go mod edit -require fairloads@v0.0.0 -replace fairloads=DIR/hosts/go
 
+`go mod vendor` copies the built library too, so run it after `stet release`, and again after each new
+one. Your module then builds without this folder or Stet, on the same kind of machine.
+
 ```go
 package main
 
@@ -241,6 +244,7 @@ check.
     an ended context in the last allowed check is reported as it is with no limit.
   - Whenever it returns from a valid request, what's still owed and the gaps are in the plan or in
     the error, and never in both. A planner's panic reaches the caller, with neither.
+  - The example above builds from a vendored copy alone, and prints what's shown.
   - Any number of goroutines may call `Allocate` at once.
   - However a call ends, it leaves no bad pointer for Go's garbage collector.
   - Each call frees its memory however it ends, and memory doesn't grow with the checks. These tests

@@ -16,7 +16,7 @@ package fairloads
 import "C"
 
 import (
-	_ "embed"
+	"embed"
 	"errors"
 	"fmt"
 	"runtime"
@@ -24,10 +24,11 @@ import (
 	"unsafe"
 )
 
-// Go's cache doesn't look at an archive in LDFLAGS. Embedding it makes Go notice a new build.
+// Go doesn't track what cgo reads from a subfolder. Embedding it makes Go's cache notice a new build,
+// and makes `go mod vendor` copy it. The linker leaves the unused copy out of the program.
 //
-//go:embed lib/libfairloads.a
-var _ string
+//go:embed lib
+var _ embed.FS
 
 var verdicts = map[Verdict]C.fairloads_Verdict{
 	Deliverable:   C.fairloads_Verdict_deliverable,
