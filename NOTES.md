@@ -1,14 +1,7 @@
 # Notes
 
 ## Open questions about the spec
-**What should happen if the limit on checks is reached before the planner has confirmed anything?**
-A limit of 1 does that on any day with a shortage. The ticket says that reaching the limit gives a
-plan and no error, but rule 1 below allows no unconfirmed plan, even one with no loads, and the
-ticket allows no extra or different check to confirm one. For now rule 1 wins: there's no plan, and
-the error is `ErrNothingConfirmed`, with the shortfalls and gaps. Should an unconfirmed plan with no
-loads be allowed there?
-
-The owner has settled these:
+None is open. The owner has settled these:
 1. When the check of the worst-served neighborhood's next load times out twice, the default is to
    halt, even if nobody has any water yet. Only the others that are below the lifeline go on, until
    each reaches it or is stopped. Passing over it is the caller's choice.
@@ -16,6 +9,10 @@ The owner has settled these:
 3. A part of a deliverable set is assumed to be deliverable.
 4. When there's no plan, the error carries the shortfalls.
 5. Tanks that are smaller than one load get no water, and have a stop of their own.
+6. A limit on checks that's reached with nothing confirmed gives no plan, and an error with the
+   shortfalls and gaps.
+7. A small limit may idle tankers, a late error counts as a timeout, a planner's panic reaches the
+   caller, a hung planner is waited for, and a tank with no room for a load is "storage full".
 
 ## Rules that must always hold
 1. The loads that I dispatch are exactly a set that my planner confirmed.
