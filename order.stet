@@ -252,6 +252,9 @@ pub fn raise(request: Request, ceilings: [Loads], loads: [Loads], count: i128) -
   var raised = copy loads, left = count
   var levels = List.filled_by(loads.size, index => level(request, index, loads[index]))
   while left > 0 and next_in_line(request, ceilings, raised, levels) is some(next) {
+    invariant is_fair(request, ceilings, raised) and is_within(loads, raised)
+    invariant raised.sum() + left == loads.sum() + count and min(count, 0) <= left <= count
+
     raised[next] += 1
     levels[next] = level(request, next, raised[next])
     left -= 1
