@@ -3,29 +3,11 @@ package fairloads_test
 import (
 	"context"
 	"math"
-	"math/rand/v2"
 	"testing"
 	"time"
 
 	. "fairloads"
 )
-
-// city has this many neighborhoods, which each want about this many loads.
-func city(size int, loads int64) Request {
-	random := rand.New(rand.NewPCG(1, 2))
-	request := Request{LoadLiters: 9000}
-	for range size {
-		liters := loads * request.LoadLiters
-		request.Neighborhoods = append(request.Neighborhoods, Neighborhood{
-			Residents:       liters/100 + random.Int64N(liters/20),
-			CapacityLiters:  2 * liters,
-			StoredLiters:    random.Int64N(liters),
-			RequestedLiters: liters/2 + random.Int64N(liters),
-			ShortfallLiters: random.Int64N(liters / 4),
-		})
-	}
-	return request
-}
 
 func TestAWholeCityTakesFewChecks(t *testing.T) {
 	for _, c := range []struct {

@@ -100,6 +100,23 @@ func TestALastYesAsTheContextEndsFinishesThePlan(t *testing.T) {
 	}
 }
 
+func TestAContextThatEndsDuringTheLastAllowedCheckIsAsWithNoLimit(t *testing.T) {
+	for _, planner := range []Planner{fleet(8), fleet(20), unless(1, Unknown, fleet(20))} {
+		_, verdicts := planAfter(t, 1000, planner)
+		for _, ending := range endings {
+			for last := 1; last <= len(verdicts); last++ {
+				request := twoWards()
+				want, _, wantErr := ending.allocate(t, request, last, planner)
+				request.CheckLimit = int64(last)
+				plan, checks, err := ending.allocate(t, request, last, planner)
+				if checks != last || !slices.Equal(plan, want) || fmt.Sprint(err) != fmt.Sprint(wantErr) {
+					t.Errorf("%s in check %d: got %v and error %v, want %v and %v", ending.name, last, plan, err, want, wantErr)
+				}
+			}
+		}
+	}
+}
+
 func TestEachCheckHasAWholeCheckTimeoutOfItsOwn(t *testing.T) {
 	request := twoWards()
 	request.CheckTimeout = time.Hour

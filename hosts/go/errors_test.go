@@ -5,7 +5,6 @@ import (
 	"errors"
 	"fmt"
 	"net"
-	"net/url"
 	"os"
 	"slices"
 	"strings"
@@ -18,11 +17,6 @@ import (
 
 // What a planner may return beside an error. None of them counts.
 var anyVerdict = []Verdict{0, Deliverable, Undeliverable, Unknown}
-
-// httpError is what an http.Client returns when its request fails for this reason.
-func httpError(reason error) error {
-	return &url.Error{Op: "Post", URL: "/routes", Err: reason}
-}
 
 // breakAfterOneYes returns Allocate's error when the planner confirms one set and then gives this
 // answer. That has to end the allocation at once, with nobody refused or timed out.
@@ -93,27 +87,6 @@ func TestATimeoutErrorNeitherConfirmsNorRefuses(t *testing.T) {
 			})
 		}
 	}
-}
-
-// everyWrapping returns the cause as it is, and inside every nesting of up to this many wrappers.
-func everyWrapping(cause error, depth int) []error {
-	all := []error{cause}
-	if depth == 0 {
-		return all
-	}
-	cleanup := &os.PathError{Op: "remove", Path: "routes.tmp", Err: syscall.ENOENT}
-	for _, err := range everyWrapping(cause, depth-1) {
-		all = append(all,
-			fmt.Errorf("solver: %w", err),
-			httpError(err),
-			&net.OpError{Op: "read", Net: "tcp", Err: err},
-			&os.PathError{Op: "read", Path: "solver", Err: err},
-			os.NewSyscallError("read", err),
-			errors.Join(cleanup, err),
-			errors.Join(err, cleanup),
-		)
-	}
-	return all
 }
 
 func TestOnlyAnErrorsCauseDecidesWhetherItsATimeout(t *testing.T) {

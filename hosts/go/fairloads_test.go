@@ -12,51 +12,6 @@ import (
 	. "fairloads"
 )
 
-func dry(name string, residents, requested int64) Neighborhood {
-	return Neighborhood{Name: name, Residents: residents, CapacityLiters: 1000, RequestedLiters: requested}
-}
-
-func twoWards() Request {
-	return Request{LoadLiters: 10, Neighborhoods: []Neighborhood{dry("a", 100, 100), dry("b", 300, 100)}}
-}
-
-// Each is its name, residents, capacity, stored, requested and earlier shortfall.
-var (
-	vyasarpadi = Neighborhood{"Vyasarpadi", 1800, 30000, 0, 45000, 18000}
-	velachery  = Neighborhood{"Velachery", 1000, 80000, 6000, 25000, 0}
-)
-
-// tankersFor asks for loads of 9,000 liters.
-func tankersFor(neighborhoods ...Neighborhood) Request {
-	return Request{LoadLiters: 9000, Neighborhoods: neighborhoods}
-}
-
-func thePair() Request { return tankersFor(vyasarpadi, velachery) }
-
-func total(loads []int64) (sum int64) {
-	for _, n := range loads {
-		sum += n
-	}
-	return sum
-}
-
-// fleet is a planner that can deliver any set of up to this many loads.
-func fleet(trips int64) Planner {
-	return func(_ context.Context, loads []int64) (Verdict, error) {
-		if total(loads) > trips {
-			return Undeliverable, nil
-		}
-		return Deliverable, nil
-	}
-}
-
-func expectPlan(t *testing.T, got Plan, err error, want Plan) {
-	t.Helper()
-	if err != nil || !slices.Equal(got, want) {
-		t.Errorf("got %v and error %v, want %v", got, err, want)
-	}
-}
-
 func TestEveryFigureReachesTheLibrary(t *testing.T) {
 	request := Request{LoadLiters: 10, Neighborhoods: []Neighborhood{
 		{Name: "small tank", Residents: 900, CapacityLiters: 45, StoredLiters: 20, RequestedLiters: 90},

@@ -10,22 +10,6 @@ import (
 	. "fairloads"
 )
 
-// Each is its name, residents, capacity, stored, requested and earlier shortfall.
-var (
-	oldWard = Neighborhood{"Old", 900, 200000, 54000, 36000, 900000}
-	newWard = Neighborhood{"New", 900, 90000, 0, 36000, 0}
-	dryWard = Neighborhood{"Dry", 1800, 180000, 0, 90000, 81000}
-	wardJ   = Neighborhood{"J", 900, 90000, 1000, 36000, 0}
-	wardK   = Neighborhood{"K", 1 << 62, 90000, 0, 9000, 0}
-)
-
-// withLifeline asks for loads of 9,000 liters, with a lifeline of this many liters per resident.
-func withLifeline(liters int64, neighborhoods ...Neighborhood) Request {
-	request := tankersFor(neighborhoods...)
-	request.LifelineLitersPerResident = liters
-	return request
-}
-
 func TestANegativeLifelineIsRefused(t *testing.T) {
 	expectBadRequest(t, withLifeline(-1, oldWard, newWard), "the lifeline can't be negative")
 	expectBadRequest(t, withLifeline(math.MinInt64), "the lifeline can't be negative")
@@ -185,16 +169,6 @@ func TestAQuarterIsntRoundedAtAnySize(t *testing.T) {
 	expectFirstInLine(t, withLifeline(1, k, d), "K")
 	k.StoredLiters++
 	expectFirstInLine(t, withLifeline(1, k, d), "D")
-}
-
-// unless gives this verdict on every set with a load for one neighborhood, and asks others about the rest.
-func unless(index int, verdict Verdict, others Planner) Planner {
-	return func(ctx context.Context, loads []int64) (Verdict, error) {
-		if loads[index] > 0 {
-			return verdict, nil
-		}
-		return others(ctx, loads)
-	}
 }
 
 func TestOneBelowTheLifelineThatsRefusedOrPassedOverHoldsNobodyUp(t *testing.T) {

@@ -1,41 +1,13 @@
 package fairloads_test
 
 import (
-	"context"
 	"errors"
-	"fmt"
 	"math"
 	"slices"
 	"testing"
 
 	. "fairloads"
 )
-
-// withLimit asks for loads of 9,000 liters and a lifeline of 20, in at most this many checks.
-func withLimit(checks int64, neighborhoods ...Neighborhood) Request {
-	request := withLifeline(20, neighborhoods...)
-	request.CheckLimit = checks
-	return request
-}
-
-// allocateAndList is Allocate, and also returns each set that the planner was asked about.
-func allocateAndList(ctx context.Context, request Request, planner Planner) (plan Plan, asked [][]int64, err error) {
-	plan, err = Allocate(ctx, request, func(ctx context.Context, loads []int64) (Verdict, error) {
-		asked = append(asked, slices.Clone(loads))
-		return planner(ctx, loads)
-	})
-	return plan, asked, err
-}
-
-func expectChecks(t *testing.T, got, want [][]int64) {
-	t.Helper()
-	if !slices.EqualFunc(got, want, slices.Equal) {
-		t.Fatalf("got the checks %v, want %v", got, want)
-	}
-}
-
-// These are the checks of a whole search for Old and New, with a fleet of 5.
-var sixChecks = [][]int64{{16, 4}, {0, 2}, {4, 2}, {2, 2}, {3, 2}, {3, 3}}
 
 func TestOneCheckIsEnoughWhenEverythingCanBeDelivered(t *testing.T) {
 	plan, asked, err := allocateAndList(t.Context(), withLimit(1, oldWard, newWard), fleet(20))
@@ -96,23 +68,6 @@ func TestAPlannerThatFailsAtTheLastAllowedCheckInterrupts(t *testing.T) {
 		t.Errorf("got %v and error %v", plan, err)
 	}
 	expectChecks(t, asked, sixChecks[:3])
-}
-
-func TestAContextThatEndsDuringTheLastAllowedCheckIsAsWithNoLimit(t *testing.T) {
-	for _, planner := range []Planner{fleet(8), fleet(20), unless(1, Unknown, fleet(20))} {
-		_, verdicts := planAfter(t, 1000, planner)
-		for _, ending := range endings {
-			for last := 1; last <= len(verdicts); last++ {
-				request := twoWards()
-				want, _, wantErr := ending.allocate(t, request, last, planner)
-				request.CheckLimit = int64(last)
-				plan, checks, err := ending.allocate(t, request, last, planner)
-				if checks != last || !slices.Equal(plan, want) || fmt.Sprint(err) != fmt.Sprint(wantErr) {
-					t.Errorf("%s in check %d: got %v and error %v, want %v and %v", ending.name, last, plan, err, want, wantErr)
-				}
-			}
-		}
-	}
 }
 
 func TestALimitNeverGivesAnUnconfirmedPlan(t *testing.T) {

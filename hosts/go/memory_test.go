@@ -2,7 +2,6 @@ package fairloads_test
 
 import (
 	"context"
-	"errors"
 	"testing"
 
 	. "fairloads"
@@ -15,36 +14,6 @@ func cMemory(t *testing.T) int64 {
 		t.Skip("measuring C's memory needs glibc 2.33 or later")
 	}
 	return bytes
-}
-
-// everyOutcome has a call of Allocate for each way that it can end. Their checks all call inCheck.
-func everyOutcome(t *testing.T, inCheck func()) map[string]func() {
-	canceled, cancel := context.WithCancel(t.Context())
-	cancel()
-	bad := twoWards()
-	bad.Neighborhoods[1].Residents = 0
-	fails := func(context.Context, []int64) (Verdict, error) { return 0, errors.New("no map") }
-	panics := func(context.Context, []int64) (Verdict, error) { panic("flat tire") }
-	allocate := func(ctx context.Context, request Request, planner Planner) {
-		Allocate(ctx, request, func(ctx context.Context, loads []int64) (Verdict, error) {
-			inCheck()
-			return planner(ctx, loads)
-		})
-	}
-
-	return map[string]func(){
-		"with a plan":        func() { allocate(t.Context(), twoWards(), fleet(8)) },
-		"with an empty plan": func() { allocate(t.Context(), Request{LoadLiters: 10}, fleet(8)) },
-		"with no plan":       func() { allocate(t.Context(), twoWards(), fleet(-1)) },
-		"with bad figures":   func() { allocate(t.Context(), bad, fleet(8)) },
-		"with a name twice":  func() { allocate(t.Context(), saidapets("a", "a"), fleet(8)) },
-		"canceled":           func() { allocate(canceled, twoWards(), fleet(8)) },
-		"when a check fails": func() { allocate(t.Context(), twoWards(), fails) },
-		"when a check panics": func() {
-			defer func() { recover() }()
-			allocate(t.Context(), twoWards(), panics)
-		},
-	}
 }
 
 func TestAllocateFreesItsMemoryHoweverItEnds(t *testing.T) {

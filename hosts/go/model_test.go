@@ -7,7 +7,6 @@ import (
 	"math/big"
 	"math/rand/v2"
 	"slices"
-	"strconv"
 	"testing"
 
 	. "fairloads"
@@ -66,37 +65,6 @@ func modelPlan(request Request, planner Planner) Plan {
 			plan[worst].ShortfallLiters = max(plan[worst].ShortfallLiters-request.LoadLiters, 0)
 		}
 	}
-}
-
-// closeTown has loads of this many bits. Its figures are all near a whole number of loads, and its
-// neighborhoods are nearly the same size, so one liter or one resident often decides the plan.
-func closeTown(random *rand.Rand, bits int) Request {
-	figure := func(bits int) int64 { return 1<<(bits-1) + random.Int64N(1<<(bits-1)) }
-	request, residents := Request{LoadLiters: figure(bits)}, figure(1+random.IntN(62))
-	liters := func() int64 { return max(random.Int64N(4)*request.LoadLiters+random.Int64N(3)-1, 0) }
-	for i := range random.IntN(7) {
-		stored := liters()
-		request.Neighborhoods = append(request.Neighborhoods, Neighborhood{
-			Name:            strconv.Itoa(i),
-			Residents:       residents + random.Int64N(3),
-			CapacityLiters:  stored + liters(),
-			StoredLiters:    stored,
-			RequestedLiters: liters(),
-			ShortfallLiters: liters(),
-		})
-	}
-	return request
-}
-
-// closeLifeline is none for a quarter of towns. For the rest, it's as near as it can be to a whole
-// number of loads for the first neighborhood, or it's one liter per resident more.
-func closeLifeline(random *rand.Rand, town Request) int64 {
-	if len(town.Neighborhoods) == 0 || random.IntN(4) == 0 {
-		return 0
-	}
-	residents := town.Neighborhoods[0].Residents
-	lifeline := (1+random.Int64N(4))*town.LoadLiters/residents + random.Int64N(2)
-	return min(lifeline, math.MaxInt64/(residents+2)) // No other has over two more residents.
 }
 
 func TestPlansAreAPlainModelsForFiguresOfEverySize(t *testing.T) {

@@ -2,7 +2,6 @@ package fairloads_test
 
 import (
 	"context"
-	"errors"
 	"fmt"
 	"math/rand/v2"
 	"slices"
@@ -11,31 +10,6 @@ import (
 
 	. "fairloads"
 )
-
-// saidapets has a neighborhood with Saidapet's figures for each name. Its tanks hold two loads.
-func saidapets(names ...string) Request {
-	request := tankersFor()
-	for _, name := range names {
-		request.Neighborhoods = append(request.Neighborhoods, Neighborhood{name, 350, 20000, 0, 18000, 0})
-	}
-	return request
-}
-
-// expectBadRequest expects this message before any check, with no plan and no shortfalls.
-func expectBadRequest(t *testing.T, request Request, message string) {
-	t.Helper()
-	checks := 0
-	plan, err := Allocate(t.Context(), request, func(context.Context, []int64) (Verdict, error) {
-		checks++
-		return Deliverable, nil
-	})
-	if !errors.Is(err, ErrBadRequest) || errors.Is(err, ErrNothingConfirmed) || err.Error() != "fairloads: bad request: "+message {
-		t.Fatalf("got %v and error %v, want the error %s", plan, err, message)
-	}
-	if checks != 0 || plan != nil || Shortfalls(err) != nil {
-		t.Fatalf("%v: got %v and the shortfalls %v, after %d checks", err, plan, Shortfalls(err), checks)
-	}
-}
 
 func TestANeighborhoodThatsListedTwiceIsRefused(t *testing.T) {
 	request := saidapets("Saidapet", "", "Saidapet")

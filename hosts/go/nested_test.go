@@ -18,10 +18,6 @@ func innerErrors(ctx context.Context) (nothingConfirmed, badRequest error) {
 	return nothingConfirmed, badRequest
 }
 
-func failsAtOnce(reason error) Planner {
-	return func(context.Context, []int64) (Verdict, error) { return 0, reason }
-}
-
 func TestAnInnerAllocationsErrorDoesntDisownThePlan(t *testing.T) {
 	nothingConfirmed, badRequest := innerErrors(t.Context())
 	want := Plan{{"Old", 0, Interrupted, 936000, 0}, {"New", 2, Interrupted, 18000, 0}}

@@ -8,11 +8,6 @@ import (
 	. "fairloads"
 )
 
-// wardOf is dry, asks for 50 liters per resident, and can store twice that.
-func wardOf(residents int64) Neighborhood {
-	return Neighborhood{Residents: residents, CapacityLiters: 100 * residents, RequestedLiters: 50 * residents}
-}
-
 // loadsInAYear adds up each one's loads over 365 days with a lifeline of 20 liters. Each day, each
 // makes the same request, uses up to that much of its water, and carries its shortfall forward.
 // The water that it starts with can't be drawn, so it always reports at least that.

@@ -11,34 +11,6 @@ import (
 	. "fairloads"
 )
 
-var errDown = errors.New("connection refused")
-
-func down(context.Context, []int64) (Verdict, error) { return 0, errDown }
-
-// failsAfterOneYes refuses sets of more than two loads. Once it has confirmed one, it fails.
-func failsAfterOneYes(reason error) Planner {
-	isConfirmed := false
-	return func(ctx context.Context, loads []int64) (Verdict, error) {
-		if isConfirmed {
-			return 0, reason
-		}
-		isConfirmed = total(loads) <= 2
-		return fleet(2)(ctx, loads)
-	}
-}
-
-// expectThePairsShortfalls expects no plan, for this cause, and all their water carried forward.
-func expectThePairsShortfalls(t *testing.T, plan Plan, err, cause error) {
-	t.Helper()
-	if plan != nil || !errors.Is(err, ErrNothingConfirmed) || !errors.Is(err, cause) {
-		t.Errorf("got %v and error %v, want no plan and %v", plan, err, cause)
-	}
-	want := []Shortfall{{"Vyasarpadi", 63000, 0}, {"Velachery", 25000, 0}}
-	if got := Shortfalls(err); !slices.Equal(got, want) {
-		t.Errorf("got the shortfalls %v, want %v", got, want)
-	}
-}
-
 func TestADayWithThePlannerDownIsCarriedForward(t *testing.T) {
 	plan, err := Allocate(t.Context(), thePair(), down)
 	expectThePairsShortfalls(t, plan, err, errDown)

@@ -12,16 +12,6 @@ import (
 	. "fairloads"
 )
 
-// slowPast confirms up to this many loads, and leaves any larger set to slow.
-func slowPast(trips int64, slow func(context.Context) (Verdict, error)) Planner {
-	return func(ctx context.Context, loads []int64) (Verdict, error) {
-		if total(loads) > trips {
-			return slow(ctx)
-		}
-		return Deliverable, nil
-	}
-}
-
 func TestNoKindOfTimeoutIsAShortage(t *testing.T) {
 	for name, kind := range map[string]struct {
 		limit time.Duration
