@@ -38,19 +38,18 @@ func whileCollecting(duration time.Duration, work func()) {
 }
 
 func TestAPlannerThatOftenFailsDoesntCrashTheProgram(t *testing.T) {
-	down := errors.New("connection refused")
 	whileCollecting(3*time.Second, func() {
 		isDown := rand.IntN(4) > 0
 		plan, err := Allocate(t.Context(), twoWards(), func(context.Context, []int64) (Verdict, error) {
 			time.Sleep(10 * time.Microsecond) // As if it waited for the network.
 			if isDown {
-				return 0, down
+				return 0, errDown
 			}
 			return Deliverable, nil
 		})
 		if !isDown {
 			expectPlan(t, plan, err, Plan{{"a", 10, RequestMet, 0, 0}, {"b", 10, RequestMet, 0, 0}})
-		} else if plan != nil || !errors.Is(err, down) {
+		} else if plan != nil || !errors.Is(err, errDown) {
 			t.Errorf("got %v and error %v", plan, err)
 		}
 	})

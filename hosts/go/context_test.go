@@ -69,7 +69,7 @@ func planAfter(t *testing.T, checks int, planner Planner) (plan Plan, verdicts [
 func TestOnlyAYesCountsOnceTheCallersContextHasEnded(t *testing.T) {
 	for name, planner := range map[string]Planner{
 		"refuses":   fleet(8),
-		"times out": slowPast(8, func(context.Context) (Verdict, error) { return Unknown, nil }),
+		"times out": slowPast(8, always(Unknown, nil)),
 	} {
 		_, verdicts := planAfter(t, 1000, planner)
 		for _, ending := range endings {

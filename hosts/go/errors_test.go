@@ -24,15 +24,12 @@ func breakAfterOneYes(t *testing.T, verdict Verdict, reason error) error {
 	t.Helper()
 	request := twoWards()
 	request.CheckTimeout = time.Hour
-	isConfirmed, failures := false, 0
-	plan, err := Allocate(t.Context(), request, func(ctx context.Context, loads []int64) (Verdict, error) {
-		if isConfirmed {
-			failures++
-			return verdict, reason
-		}
-		isConfirmed = total(loads) <= 8
-		return fleet(8)(ctx, loads)
-	})
+	failures := 0
+	broken := func(context.Context, []int64) (Verdict, error) {
+		failures++
+		return verdict, reason
+	}
+	plan, err := Allocate(t.Context(), request, untilOneYes(fleet(8), broken))
 	if failures != 1 || !slices.Equal(plan, Plan{{"a", 1, Interrupted, 90, 0}, {"b", 1, Interrupted, 90, 0}}) {
 		t.Errorf("verdict %d and error %v: got %v after %d failures", verdict, reason, plan, failures)
 	}
@@ -81,8 +78,7 @@ func TestATimeoutErrorNeitherConfirmsNorRefuses(t *testing.T) {
 	} {
 		for _, verdict := range anyVerdict {
 			t.Run(fmt.Sprintf("%v/verdict %d", reason, verdict), func(t *testing.T) {
-				slow := func(context.Context) (Verdict, error) { return verdict, reason }
-				plan, err := Allocate(t.Context(), twoWards(), slowPast(8, slow))
+				plan, err := Allocate(t.Context(), twoWards(), slowPast(8, always(verdict, reason)))
 				expectPlan(t, plan, err, Plan{{"a", 2, TimedOut, 80, 0}, {"b", 6, HeldBack, 40, 0}})
 			})
 		}
@@ -102,8 +98,7 @@ func TestOnlyAnErrorsCauseDecidesWhetherItsATimeout(t *testing.T) {
 
 	for _, cause := range timeouts {
 		for _, reason := range everyWrapping(cause, 3) {
-			slow := func(context.Context) (Verdict, error) { return 0, reason }
-			plan, err := Allocate(t.Context(), twoWards(), slowPast(8, slow))
+			plan, err := Allocate(t.Context(), twoWards(), slowPast(8, failsWith(reason)))
 			expectPlan(t, plan, err, Plan{{"a", 2, TimedOut, 80, 0}, {"b", 6, HeldBack, 40, 0}})
 		}
 	}

@@ -54,9 +54,7 @@ func TestBadFiguresAreNamed(t *testing.T) {
 
 func TestNoPlanUnlessOneIsConfirmed(t *testing.T) {
 	for _, verdict := range []Verdict{Undeliverable, Unknown, 0, 99} {
-		plan, err := Allocate(t.Context(), twoWards(), func(context.Context, []int64) (Verdict, error) {
-			return verdict, nil
-		})
+		plan, err := Allocate(t.Context(), twoWards(), always(verdict, nil))
 		if plan != nil || !errors.Is(err, ErrNothingConfirmed) {
 			t.Errorf("verdict %d: got %v and error %v", verdict, plan, err)
 		}
@@ -64,18 +62,10 @@ func TestNoPlanUnlessOneIsConfirmed(t *testing.T) {
 }
 
 func TestAFailedPlannerLeavesThePlanSoFar(t *testing.T) {
-	broken := errors.New("no map")
-	var confirmed []int64
-	plan, err := Allocate(t.Context(), twoWards(), func(ctx context.Context, loads []int64) (Verdict, error) {
-		if confirmed != nil {
-			return Deliverable, broken // The error counts, and the verdict doesn't.
-		}
-		if total(loads) <= 8 {
-			confirmed = loads
-		}
-		return fleet(8)(ctx, loads)
-	})
-	if !errors.Is(err, broken) || !slices.Equal(plan.Loads(), confirmed) || plan[1].Stop != Interrupted {
+	broken := always(Deliverable, errDown) // The error counts, and the verdict doesn't.
+	plan, asked, err := allocateAndList(t.Context(), twoWards(), untilOneYes(fleet(8), broken))
+	confirmed := asked[slices.IndexFunc(asked, func(loads []int64) bool { return total(loads) <= 8 })]
+	if !errors.Is(err, errDown) || !slices.Equal(plan.Loads(), confirmed) || plan[1].Stop != Interrupted {
 		t.Errorf("got %v and error %v, want the loads %v", plan, err, confirmed)
 	}
 }

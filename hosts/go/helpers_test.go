@@ -142,6 +142,13 @@ func fleet(trips int64) Planner {
 	}
 }
 
+// always gives this answer, whatever it's asked.
+func always(verdict Verdict, err error) Planner {
+	return func(context.Context, []int64) (Verdict, error) { return verdict, err }
+}
+
+func failsWith(reason error) Planner { return always(0, reason) }
+
 // unless gives this verdict on every set with a load for one neighborhood, and asks others about the rest.
 func unless(index int, verdict Verdict, others Planner) Planner {
 	return func(ctx context.Context, loads []int64) (Verdict, error) {
@@ -153,34 +160,28 @@ func unless(index int, verdict Verdict, others Planner) Planner {
 }
 
 // slowPast confirms up to this many loads, and leaves any larger set to slow.
-func slowPast(trips int64, slow func(context.Context) (Verdict, error)) Planner {
+func slowPast(trips int64, slow Planner) Planner {
 	return func(ctx context.Context, loads []int64) (Verdict, error) {
 		if total(loads) > trips {
-			return slow(ctx)
+			return slow(ctx, loads)
 		}
 		return Deliverable, nil
 	}
 }
 
-var errDown = errors.New("connection refused")
-
-func down(context.Context, []int64) (Verdict, error) { return 0, errDown }
-
-func failsAtOnce(reason error) Planner {
-	return func(context.Context, []int64) (Verdict, error) { return 0, reason }
-}
-
-// failsAfterOneYes refuses sets of more than two loads. Once it has confirmed one, it fails.
-func failsAfterOneYes(reason error) Planner {
-	isConfirmed := false
+// untilOneYes asks first until it has confirmed a set, and then asks next. It's for one call of Allocate.
+func untilOneYes(first, next Planner) Planner {
+	current := first
 	return func(ctx context.Context, loads []int64) (Verdict, error) {
-		if isConfirmed {
-			return 0, reason
+		verdict, err := current(ctx, loads)
+		if verdict == Deliverable {
+			current = next
 		}
-		isConfirmed = total(loads) <= 2
-		return fleet(2)(ctx, loads)
+		return verdict, err
 	}
 }
+
+var errDown = errors.New("connection refused")
 
 // httpError is what an http.Client returns when its request fails for this reason.
 func httpError(reason error) error {
@@ -223,7 +224,6 @@ func everyOutcome(t *testing.T, inCheck func()) map[string]func() {
 	cancel()
 	bad := twoWards()
 	bad.Neighborhoods[1].Residents = 0
-	fails := func(context.Context, []int64) (Verdict, error) { return 0, errors.New("no map") }
 	panics := func(context.Context, []int64) (Verdict, error) { panic("flat tire") }
 	allocate := func(ctx context.Context, request Request, planner Planner) {
 		Allocate(ctx, request, func(ctx context.Context, loads []int64) (Verdict, error) {
@@ -239,7 +239,7 @@ func everyOutcome(t *testing.T, inCheck func()) map[string]func() {
 		"with bad figures":   func() { allocate(t.Context(), bad, fleet(8)) },
 		"with a name twice":  func() { allocate(t.Context(), saidapets("a", "a"), fleet(8)) },
 		"canceled":           func() { allocate(canceled, twoWards(), fleet(8)) },
-		"when a check fails": func() { allocate(t.Context(), twoWards(), fails) },
+		"when a check fails": func() { allocate(t.Context(), twoWards(), failsWith(errDown)) },
 		"when a check panics": func() {
 			defer func() { recover() }()
 			allocate(t.Context(), twoWards(), panics)
@@ -269,16 +269,12 @@ func expectThePairsShortfalls(t *testing.T, plan Plan, err, cause error) {
 // expectBadRequest expects this message before any check, with no plan and no shortfalls.
 func expectBadRequest(t *testing.T, request Request, message string) {
 	t.Helper()
-	checks := 0
-	plan, err := Allocate(t.Context(), request, func(context.Context, []int64) (Verdict, error) {
-		checks++
-		return Deliverable, nil
-	})
+	plan, asked, err := allocateAndList(t.Context(), request, always(Deliverable, nil))
 	if !errors.Is(err, ErrBadRequest) || errors.Is(err, ErrNothingConfirmed) || err.Error() != "fairloads: bad request: "+message {
 		t.Fatalf("got %v and error %v, want the error %s", plan, err, message)
 	}
-	if checks != 0 || plan != nil || Shortfalls(err) != nil {
-		t.Fatalf("%v: got %v and the shortfalls %v, after %d checks", err, plan, Shortfalls(err), checks)
+	if len(asked) != 0 || plan != nil || Shortfalls(err) != nil {
+		t.Fatalf("%v: got %v and the shortfalls %v, after %d checks", err, plan, Shortfalls(err), len(asked))
 	}
 }
 

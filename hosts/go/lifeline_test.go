@@ -1,7 +1,6 @@
 package fairloads_test
 
 import (
-	"context"
 	"errors"
 	"math"
 	"slices"
@@ -41,19 +40,15 @@ func TestALifelineRaisesNoLimitAndCostsNoCheck(t *testing.T) {
 		Neighborhood{"H", 200, 5000, 1000, 8000, 0},
 		oldWard,
 	)
-	checks := 0
-	plan, err := Allocate(t.Context(), request, func(context.Context, []int64) (Verdict, error) {
-		checks++
-		return Deliverable, nil
-	})
+	plan, asked, err := allocateAndList(t.Context(), request, always(Deliverable, nil))
 	expectPlan(t, plan, err, Plan{
 		{"F", 0, RequestMet, 0, 18000},
 		{"G", 1, StorageFull, 27000, 9000},
 		{"H", 0, TanksTooSmall, 8000, 3000},
 		{"Old", 16, StorageFull, 792000, 0},
 	})
-	if checks != 1 {
-		t.Errorf("it took %d checks", checks)
+	if len(asked) != 1 {
+		t.Errorf("it took %d checks", len(asked))
 	}
 }
 
@@ -66,7 +61,7 @@ func TestAVastGapIsExact(t *testing.T) {
 }
 
 func TestADayWithNoPlanHasGapsFromStoredWater(t *testing.T) {
-	plan, err := Allocate(t.Context(), withLifeline(20, oldWard, newWard, wardJ), down)
+	plan, err := Allocate(t.Context(), withLifeline(20, oldWard, newWard, wardJ), failsWith(errDown))
 	want := []Shortfall{{"Old", 936000, 0}, {"New", 36000, 18000}, {"J", 36000, 17000}}
 	if plan != nil || !errors.Is(err, ErrNothingConfirmed) || !slices.Equal(Shortfalls(err), want) {
 		t.Errorf("got %v and error %v, with the shortfalls %v", plan, err, Shortfalls(err))

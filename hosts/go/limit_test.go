@@ -62,7 +62,7 @@ func TestASecondTryCountsAsACheck(t *testing.T) {
 }
 
 func TestAPlannerThatFailsAtTheLastAllowedCheckInterrupts(t *testing.T) {
-	plan, asked, err := allocateAndList(t.Context(), withLimit(3, oldWard, newWard), failsAfterOneYes(errDown))
+	plan, asked, err := allocateAndList(t.Context(), withLimit(3, oldWard, newWard), untilOneYes(fleet(2), failsWith(errDown)))
 	want := Plan{{"Old", 0, Interrupted, 936000, 0}, {"New", 2, Interrupted, 18000, 0}}
 	if !slices.Equal(plan, want) || !errors.Is(err, errDown) {
 		t.Errorf("got %v and error %v", plan, err)

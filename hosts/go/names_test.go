@@ -92,6 +92,6 @@ func TestAPlanHasTheNamesAsTheyWereAtTheCall(t *testing.T) {
 }
 
 func TestShortfallsHaveTheNamesAsTheyWereAtTheCall(t *testing.T) {
-	plan, err := allocateSwapping(t, down)
+	plan, err := allocateSwapping(t, failsWith(errDown))
 	expectThePairsShortfalls(t, plan, err, errDown)
 }

@@ -23,7 +23,7 @@ func TestAnInnerAllocationsErrorDoesntDisownThePlan(t *testing.T) {
 	want := Plan{{"Old", 0, Interrupted, 936000, 0}, {"New", 2, Interrupted, 18000, 0}}
 	for _, inner := range []error{nothingConfirmed, badRequest} {
 		for _, reason := range []error{inner, fmt.Errorf("depot: %w", inner), errors.Join(errDown, inner)} {
-			plan, err := Allocate(t.Context(), withLifeline(20, oldWard, newWard), failsAfterOneYes(reason))
+			plan, err := Allocate(t.Context(), withLifeline(20, oldWard, newWard), untilOneYes(fleet(2), failsWith(reason)))
 			if !slices.Equal(plan, want) || Shortfalls(err) != nil || errors.Is(err, errDown) != errors.Is(reason, errDown) {
 				t.Errorf("got %v and error %q, with the shortfalls %v", plan, err, Shortfalls(err))
 			}
@@ -36,7 +36,7 @@ func TestAnInnerAllocationsErrorDoesntDisownThePlan(t *testing.T) {
 
 func TestAnInnerBadRequestAtTheFirstCheckIsNothingConfirmed(t *testing.T) {
 	_, badRequest := innerErrors(t.Context())
-	plan, err := Allocate(t.Context(), withLifeline(20, oldWard, newWard), failsAtOnce(badRequest))
+	plan, err := Allocate(t.Context(), withLifeline(20, oldWard, newWard), failsWith(badRequest))
 	want := []Shortfall{{"Old", 936000, 0}, {"New", 36000, 18000}}
 	if plan != nil || !errors.Is(err, ErrNothingConfirmed) || !slices.Equal(Shortfalls(err), want) {
 		t.Errorf("got %v and error %q, with the shortfalls %v", plan, err, Shortfalls(err))
@@ -55,7 +55,7 @@ func (a alias) Is(target error) bool { return slices.Contains(a, target) }
 func TestAnErrorDescribesItsOwnCallAndKeepsThePlannersOtherCauses(t *testing.T) {
 	nothingConfirmed, badRequest := innerErrors(t.Context())
 	own := &os.LinkError{Op: "rename", Old: "routes.tmp", New: "routes", Err: errDown}
-	_, twoCallsDown := Allocate(t.Context(), thePair(), failsAtOnce(errors.Join(badRequest, own)))
+	_, twoCallsDown := Allocate(t.Context(), thePair(), failsWith(errors.Join(badRequest, own)))
 	var reasons []error
 	for _, cause := range []error{
 		own, ErrNothingConfirmed, ErrBadRequest, nothingConfirmed, badRequest, twoCallsDown,

@@ -12,7 +12,7 @@ import (
 )
 
 func TestADayWithThePlannerDownIsCarriedForward(t *testing.T) {
-	plan, err := Allocate(t.Context(), thePair(), down)
+	plan, err := Allocate(t.Context(), thePair(), failsWith(errDown))
 	expectThePairsShortfalls(t, plan, err, errDown)
 	want := "fairloads: the planner failed: connection refused\nfairloads: the planner confirmed no set of loads"
 	if err.Error() != want {
@@ -26,9 +26,7 @@ func TestADayOfRefusalsIsCarriedForward(t *testing.T) {
 }
 
 func TestADayOfTimeoutsIsCarriedForward(t *testing.T) {
-	plan, err := Allocate(t.Context(), thePair(), func(context.Context, []int64) (Verdict, error) {
-		return Unknown, nil
-	})
+	plan, err := Allocate(t.Context(), thePair(), always(Unknown, nil))
 	expectThePairsShortfalls(t, plan, err, ErrNothingConfirmed)
 }
 
@@ -40,7 +38,7 @@ func TestACanceledDayIsCarriedForward(t *testing.T) {
 }
 
 func TestAnErrorThatComesWithAPlanHasNoShortfalls(t *testing.T) {
-	plan, err := Allocate(t.Context(), thePair(), failsAfterOneYes(errDown))
+	plan, err := Allocate(t.Context(), thePair(), untilOneYes(fleet(2), failsWith(errDown)))
 	want := Plan{{"Vyasarpadi", 2, Interrupted, 45000, 0}, {"Velachery", 0, Interrupted, 25000, 0}}
 	if !slices.Equal(plan, want) || !errors.Is(err, errDown) || Shortfalls(err) != nil {
 		t.Errorf("got %v and error %v, with the shortfalls %v", plan, err, Shortfalls(err))
@@ -49,7 +47,7 @@ func TestAnErrorThatComesWithAPlanHasNoShortfalls(t *testing.T) {
 
 func TestWaterIsDeliveredOrCarriedForwardOnceHoweverTheDayEnds(t *testing.T) {
 	// A planner that calls Allocate itself can fail with the shortfalls of some other request.
-	_, anothersError := Allocate(t.Context(), thePair(), down)
+	_, anothersError := Allocate(t.Context(), thePair(), failsWith(errDown))
 	errs := []error{nil, nil, nil, nil, nil, nil, context.DeadlineExceeded, errDown, anothersError}
 	verdicts := []Verdict{Deliverable, Undeliverable, Undeliverable, Unknown, Unknown, 0}
 

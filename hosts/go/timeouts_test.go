@@ -15,27 +15,23 @@ import (
 func TestNoKindOfTimeoutIsAShortage(t *testing.T) {
 	for name, kind := range map[string]struct {
 		limit time.Duration
-		slow  func(context.Context) (Verdict, error)
+		slow  Planner
 	}{
-		"says that it doesn't know": {0, func(context.Context) (Verdict, error) {
-			return Unknown, nil
-		}},
-		"has a timeout of its own": {0, func(context.Context) (Verdict, error) {
-			return Undeliverable, fmt.Errorf("solver: %w", os.ErrDeadlineExceeded)
-		}},
-		"returns its context's error": {time.Millisecond, func(ctx context.Context) (Verdict, error) {
+		"says that it doesn't know": {0, always(Unknown, nil)},
+		"has a timeout of its own":  {0, always(Undeliverable, fmt.Errorf("solver: %w", os.ErrDeadlineExceeded))},
+		"returns its context's error": {time.Millisecond, func(ctx context.Context, _ []int64) (Verdict, error) {
 			<-ctx.Done()
 			return 0, ctx.Err()
 		}},
-		"returns an error of its own when it's stopped": {time.Millisecond, func(ctx context.Context) (Verdict, error) {
+		"returns an error of its own when it's stopped": {time.Millisecond, func(ctx context.Context, _ []int64) (Verdict, error) {
 			<-ctx.Done()
 			return 0, errors.New("signal: killed")
 		}},
-		"says no when it's stopped": {time.Millisecond, func(ctx context.Context) (Verdict, error) {
+		"says no when it's stopped": {time.Millisecond, func(ctx context.Context, _ []int64) (Verdict, error) {
 			<-ctx.Done()
 			return Undeliverable, nil
 		}},
-		"says no by its own clock": {time.Millisecond, func(ctx context.Context) (Verdict, error) {
+		"says no by its own clock": {time.Millisecond, func(ctx context.Context, _ []int64) (Verdict, error) {
 			for deadline, _ := ctx.Deadline(); time.Now().Before(deadline); {
 			}
 			return Undeliverable, nil
