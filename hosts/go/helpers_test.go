@@ -51,6 +51,9 @@ func tankersFor(neighborhoods ...Neighborhood) Request {
 
 func thePair() Request { return tankersFor(vyasarpadi, velachery) }
 
+// This is what the pair carry forward from a day with no plan.
+var thePairsShortfalls = []Shortfall{{"Vyasarpadi", 63000, 0}, {"Velachery", 25000, 0}}
+
 // withLifeline asks for loads of 9,000 liters, with a lifeline of this many liters per resident.
 func withLifeline(liters int64, neighborhoods ...Neighborhood) Request {
 	request := tankersFor(neighborhoods...)
@@ -254,13 +257,12 @@ func expectPlan(t *testing.T, got Plan, err error, want Plan) {
 	}
 }
 
-// expectThePairsShortfalls expects no plan, for this cause, and all their water carried forward.
-func expectThePairsShortfalls(t *testing.T, plan Plan, err, cause error) {
+// expectNoPlan expects nothing to be confirmed, for this cause, and these shortfalls in the error.
+func expectNoPlan(t *testing.T, plan Plan, err, cause error, want []Shortfall) {
 	t.Helper()
 	if plan != nil || !errors.Is(err, ErrNothingConfirmed) || !errors.Is(err, cause) {
 		t.Errorf("got %v and error %v, want no plan and %v", plan, err, cause)
 	}
-	want := []Shortfall{{"Vyasarpadi", 63000, 0}, {"Velachery", 25000, 0}}
 	if got := Shortfalls(err); !slices.Equal(got, want) {
 		t.Errorf("got the shortfalls %v, want %v", got, want)
 	}

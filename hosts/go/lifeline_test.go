@@ -1,7 +1,6 @@
 package fairloads_test
 
 import (
-	"errors"
 	"math"
 	"slices"
 	"testing"
@@ -62,10 +61,7 @@ func TestAVastGapIsExact(t *testing.T) {
 
 func TestADayWithNoPlanHasGapsFromStoredWater(t *testing.T) {
 	plan, err := Allocate(t.Context(), withLifeline(20, oldWard, newWard, wardJ), failsWith(errDown))
-	want := []Shortfall{{"Old", 936000, 0}, {"New", 36000, 18000}, {"J", 36000, 17000}}
-	if plan != nil || !errors.Is(err, ErrNothingConfirmed) || !slices.Equal(Shortfalls(err), want) {
-		t.Errorf("got %v and error %v, with the shortfalls %v", plan, err, Shortfalls(err))
-	}
+	expectNoPlan(t, plan, err, errDown, []Shortfall{{"Old", 936000, 0}, {"New", 36000, 18000}, {"J", 36000, 17000}})
 }
 
 func TestALifelineComesBeforeAnOldShortfall(t *testing.T) {

@@ -72,10 +72,7 @@ func TestAPlannerThatFailsAtTheLastAllowedCheckInterrupts(t *testing.T) {
 
 func TestALimitNeverGivesAnUnconfirmedPlan(t *testing.T) {
 	plan, asked, err := allocateAndList(t.Context(), withLimit(1, oldWard, newWard), fleet(5))
-	want := []Shortfall{{"Old", 936000, 0}, {"New", 36000, 18000}}
-	if plan != nil || !errors.Is(err, ErrNothingConfirmed) || !slices.Equal(Shortfalls(err), want) {
-		t.Errorf("got %v and error %v, with the shortfalls %v", plan, err, Shortfalls(err))
-	}
+	expectNoPlan(t, plan, err, ErrNothingConfirmed, []Shortfall{{"Old", 936000, 0}, {"New", 36000, 18000}})
 	expectChecks(t, asked, sixChecks[:1])
 }
 

@@ -93,5 +93,5 @@ func TestAPlanHasTheNamesAsTheyWereAtTheCall(t *testing.T) {
 
 func TestShortfallsHaveTheNamesAsTheyWereAtTheCall(t *testing.T) {
 	plan, err := allocateSwapping(t, failsWith(errDown))
-	expectThePairsShortfalls(t, plan, err, errDown)
+	expectNoPlan(t, plan, err, errDown, thePairsShortfalls)
 }

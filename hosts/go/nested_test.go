@@ -37,10 +37,7 @@ func TestAnInnerAllocationsErrorDoesntDisownThePlan(t *testing.T) {
 func TestAnInnerBadRequestAtTheFirstCheckIsNothingConfirmed(t *testing.T) {
 	_, badRequest := innerErrors(t.Context())
 	plan, err := Allocate(t.Context(), withLifeline(20, oldWard, newWard), failsWith(badRequest))
-	want := []Shortfall{{"Old", 936000, 0}, {"New", 36000, 18000}}
-	if plan != nil || !errors.Is(err, ErrNothingConfirmed) || !slices.Equal(Shortfalls(err), want) {
-		t.Errorf("got %v and error %q, with the shortfalls %v", plan, err, Shortfalls(err))
-	}
+	expectNoPlan(t, plan, err, badRequest, []Shortfall{{"Old", 936000, 0}, {"New", 36000, 18000}})
 	if errors.Is(err, ErrBadRequest) {
 		t.Errorf("%q tests as a bad request", err)
 	}

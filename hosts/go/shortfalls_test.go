@@ -13,7 +13,7 @@ import (
 
 func TestADayWithThePlannerDownIsCarriedForward(t *testing.T) {
 	plan, err := Allocate(t.Context(), thePair(), failsWith(errDown))
-	expectThePairsShortfalls(t, plan, err, errDown)
+	expectNoPlan(t, plan, err, errDown, thePairsShortfalls)
 	want := "fairloads: the planner failed: connection refused\nfairloads: the planner confirmed no set of loads"
 	if err.Error() != want {
 		t.Errorf("got the message %q", err)
@@ -22,19 +22,19 @@ func TestADayWithThePlannerDownIsCarriedForward(t *testing.T) {
 
 func TestADayOfRefusalsIsCarriedForward(t *testing.T) {
 	plan, err := Allocate(t.Context(), thePair(), fleet(-1))
-	expectThePairsShortfalls(t, plan, err, ErrNothingConfirmed)
+	expectNoPlan(t, plan, err, ErrNothingConfirmed, thePairsShortfalls)
 }
 
 func TestADayOfTimeoutsIsCarriedForward(t *testing.T) {
 	plan, err := Allocate(t.Context(), thePair(), always(Unknown, nil))
-	expectThePairsShortfalls(t, plan, err, ErrNothingConfirmed)
+	expectNoPlan(t, plan, err, ErrNothingConfirmed, thePairsShortfalls)
 }
 
 func TestACanceledDayIsCarriedForward(t *testing.T) {
 	ctx, cancel := context.WithCancel(t.Context())
 	cancel()
 	plan, err := Allocate(ctx, thePair(), fleet(99))
-	expectThePairsShortfalls(t, plan, err, context.Canceled)
+	expectNoPlan(t, plan, err, context.Canceled, thePairsShortfalls)
 }
 
 func TestAnErrorThatComesWithAPlanHasNoShortfalls(t *testing.T) {
