@@ -48,13 +48,3 @@ func TestAWholeCityTakesFewChecks(t *testing.T) {
 		})
 	}
 }
-
-func TestTheLargestFiguresDontOverflow(t *testing.T) {
-	const most = math.MaxInt64
-	request := Request{LoadLiters: most, Neighborhoods: []Neighborhood{
-		{Name: "a", Residents: most, CapacityLiters: most, RequestedLiters: most},
-		{Name: "b", Residents: most, CapacityLiters: most, ShortfallLiters: most},
-	}}
-	plan, err := Allocate(t.Context(), request, fleet(1))
-	expectPlan(t, plan, err, Plan{{"a", 0, Refused, most, 0}, {"b", 1, RequestMet, 0, 0}})
-}

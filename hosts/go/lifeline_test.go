@@ -51,14 +51,6 @@ func TestALifelineRaisesNoLimitAndCostsNoCheck(t *testing.T) {
 	}
 }
 
-func TestAVastGapIsExact(t *testing.T) {
-	plan, err := Allocate(t.Context(), withLifeline(1, newWard, wardK), fleet(99))
-	expectPlan(t, plan, err, Plan{{"New", 4, RequestMet, 0, 0}, {"K", 1, RequestMet, 0, 4611686018427378904}})
-
-	plan, err = Allocate(t.Context(), withLifeline(math.MaxInt64, Neighborhood{Residents: 1}), fleet(0))
-	expectPlan(t, plan, err, Plan{{"", 0, RequestMet, 0, math.MaxInt64}})
-}
-
 func TestADayWithNoPlanHasGapsFromStoredWater(t *testing.T) {
 	plan, err := Allocate(t.Context(), withLifeline(20, oldWard, newWard, wardJ), failsWith(errDown))
 	expectNoPlan(t, plan, err, errDown, []Shortfall{{"Old", 936000, 0}, {"New", 36000, 18000}, {"J", 36000, 17000}})

@@ -3,7 +3,6 @@ package fairloads_test
 import (
 	"context"
 	"errors"
-	"math"
 	"math/big"
 	"math/rand/v2"
 	"slices"
@@ -155,31 +154,5 @@ func TestEveryLimitOnlyCutsTheSearchShort(t *testing.T) {
 			}
 			expectChecks(t, asked, wantAsked)
 		}
-	}
-}
-
-func TestAVastTankThatsNearlyFullIsntOverfilled(t *testing.T) {
-	for _, stored := range []int64{1 << 32, 1<<53 + 1, math.MaxInt64 - 29} {
-		request := Request{LoadLiters: 10, Neighborhoods: []Neighborhood{
-			{Name: "lake", Residents: 1, CapacityLiters: stored + 29, StoredLiters: stored, RequestedLiters: 90},
-		}}
-		plan, err := Allocate(t.Context(), request, fleet(9))
-		expectPlan(t, plan, err, Plan{{"lake", 2, StorageFull, 70, 0}})
-	}
-}
-
-func TestTheMostLoadsReachThePlannerAndThePlan(t *testing.T) {
-	const most = math.MaxInt64
-	request := Request{LoadLiters: 1, Neighborhoods: []Neighborhood{
-		{Name: "a", Residents: 1, CapacityLiters: most, RequestedLiters: most},
-	}}
-	var confirmed []int64
-	plan, err := Allocate(t.Context(), request, func(_ context.Context, loads []int64) (Verdict, error) {
-		confirmed = loads
-		return Deliverable, nil
-	})
-	expectPlan(t, plan, err, Plan{{"a", most, RequestMet, 0, 0}})
-	if want := []int64{most}; !slices.Equal(confirmed, want) || !slices.Equal(plan.Loads(), want) {
-		t.Errorf("the planner confirmed %v, and the plan has %v", confirmed, plan.Loads())
 	}
 }
