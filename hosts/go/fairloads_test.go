@@ -70,6 +70,19 @@ func TestAFailedPlannerLeavesThePlanSoFar(t *testing.T) {
 	}
 }
 
+// This planner breaks the assumption that a part of a deliverable set is deliverable.
+func TestAPlannerWithAMinimumCanLeaveEveryoneRefused(t *testing.T) {
+	threeToTen := func(ctx context.Context, loads []int64) (Verdict, error) {
+		if sum := total(loads); sum == 1 || sum == 2 {
+			return Undeliverable, nil
+		}
+		return fleet(10)(ctx, loads)
+	}
+	plan, asked, err := allocateAndList(t.Context(), withLifeline(20, oldWard, newWard), threeToTen)
+	expectPlan(t, plan, err, Plan{{"Old", 0, Refused, 936000, 0}, {"New", 0, Refused, 36000, 18000}})
+	expectChecks(t, asked, [][]int64{{16, 4}, {0, 2}, {0, 1}, {1, 0}, {0, 0}})
+}
+
 func TestThePlannerMayChangeItsLoads(t *testing.T) {
 	plan, err := Allocate(t.Context(), twoWards(), func(ctx context.Context, loads []int64) (Verdict, error) {
 		defer clear(loads)

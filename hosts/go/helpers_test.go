@@ -29,12 +29,16 @@ var (
 	dryWard    = Neighborhood{"Dry", 1800, 180000, 0, 90000, 81000}
 	wardJ      = Neighborhood{"J", 900, 90000, 1000, 36000, 0}
 	wardK      = Neighborhood{"K", 1 << 62, 90000, 0, 9000, 0}
+	wardM      = Neighborhood{"M", 900, 90000, 9500, 36000, 0}
 )
 
 // wardOf is dry, asks for 50 liters per resident, and can store twice that.
 func wardOf(residents int64) Neighborhood {
 	return Neighborhood{Residents: residents, CapacityLiters: 100 * residents, RequestedLiters: 50 * residents}
 }
+
+// wards are all alike, with 1,800 residents, so each asks for ten loads.
+func wards(count int) []Neighborhood { return slices.Repeat([]Neighborhood{wardOf(1800)}, count) }
 
 func dry(name string, residents, requested int64) Neighborhood {
 	return Neighborhood{Name: name, Residents: residents, CapacityLiters: 1000, RequestedLiters: requested}
@@ -184,6 +188,17 @@ func untilOneYes(first, next Planner) Planner {
 	}
 }
 
+// exceptAt gives the check with this number to odd, and the rest to usual. It's for one call of Allocate.
+func exceptAt(check int, odd, usual Planner) Planner {
+	checks := 0
+	return func(ctx context.Context, loads []int64) (Verdict, error) {
+		if checks++; checks == check {
+			return odd(ctx, loads)
+		}
+		return usual(ctx, loads)
+	}
+}
+
 var errDown = errors.New("connection refused")
 
 // httpError is what an http.Client returns when its request fails for this reason.
@@ -219,6 +234,22 @@ func allocateAndList(ctx context.Context, request Request, planner Planner) (pla
 		return planner(ctx, loads)
 	})
 	return plan, asked, err
+}
+
+// passDay returns a day's loads, and makes the request the next day's. Each neighborhood uses up to
+// as much water as it asks for, and carries its shortfall forward.
+func passDay(t *testing.T, request *Request, planner Planner) []int64 {
+	t.Helper()
+	plan, err := Allocate(t.Context(), *request, planner)
+	if err != nil {
+		t.Fatalf("got %v and error %v", plan, err)
+	}
+	for i, share := range plan {
+		n := &request.Neighborhoods[i]
+		n.StoredLiters = max(n.StoredLiters+share.Loads*request.LoadLiters-n.RequestedLiters, 0)
+		n.ShortfallLiters = share.ShortfallLiters
+	}
+	return plan.Loads()
 }
 
 // everyOutcome has a call of Allocate for each way that it can end. Their checks all call inCheck.
@@ -284,5 +315,17 @@ func expectChecks(t *testing.T, got, want [][]int64) {
 	t.Helper()
 	if !slices.EqualFunc(got, want, slices.Equal) {
 		t.Fatalf("got the checks %v, want %v", got, want)
+	}
+}
+
+// expectDailyLoads passes a day for each of these totals, and expects that many loads and no error.
+func expectDailyLoads(t *testing.T, request *Request, planner Planner, want ...int64) {
+	t.Helper()
+	var got []int64
+	for range want {
+		got = append(got, total(passDay(t, request, planner)))
+	}
+	if !slices.Equal(got, want) {
+		t.Errorf("got %v loads a day, want %v", got, want)
 	}
 }

@@ -1,6 +1,7 @@
 package fairloads_test
 
 import (
+	"errors"
 	"math"
 	"slices"
 	"testing"
@@ -206,4 +207,14 @@ func TestOneThatAlwaysTimesOutLeavesNoOtherDry(t *testing.T) {
 	want := slices.Repeat(Plan{{"", 2, HeldBack, 18000, 0}}, 200)
 	want[7] = Share{"", 0, TimedOut, 36000, 18000}
 	expectPlan(t, plan, err, want)
+}
+
+func TestAFailureAfterAHaltOnlyInterruptsThoseBelowTheLifeline(t *testing.T) {
+	planner := exceptAt(6, failsWith(errDown), unless(1, Unknown, always(Deliverable, nil)))
+	plan, asked, err := allocateAndList(t.Context(), withLifeline(20, oldWard, wardM, wardJ), planner)
+	want := Plan{{"Old", 0, HeldBack, 936000, 0}, {"M", 0, TimedOut, 36000, 8500}, {"J", 1, Interrupted, 27000, 8000}}
+	if !slices.Equal(plan, want) || !errors.Is(err, errDown) {
+		t.Fatalf("got %v and error %v", plan, err)
+	}
+	expectChecks(t, asked[5:], [][]int64{{0, 0, 2}})
 }

@@ -48,7 +48,7 @@ func TestThoseThatArentWaitingAtTheLimitKeepTheirStops(t *testing.T) {
 }
 
 func TestASecondTryCountsAsACheck(t *testing.T) {
-	request := withLimit(4, oldWard, Neighborhood{"M", 900, 90000, 9500, 36000, 0}, wardJ)
+	request := withLimit(4, oldWard, wardM, wardJ)
 	planner, j := unless(1, Unknown, fleet(99)), Share{"J", 1, OutOfChecks, 27000, 8000}
 	checks := [][]int64{{16, 4, 4}, {0, 1, 2}, {0, 0, 1}, {0, 1, 1}, {0, 1, 1}}
 	plan, asked, err := allocateAndList(t.Context(), request, planner)
@@ -74,6 +74,24 @@ func TestALimitNeverGivesAnUnconfirmedPlan(t *testing.T) {
 	plan, asked, err := allocateAndList(t.Context(), withLimit(1, oldWard, newWard), fleet(5))
 	expectNoPlan(t, plan, err, ErrNothingConfirmed, []Shortfall{{"Old", 936000, 0}, {"New", 36000, 18000}})
 	expectChecks(t, asked, sixChecks[:1])
+}
+
+func TestWithALimitOneTimeoutCanIdleMostOfTheFleet(t *testing.T) {
+	const never = 0
+	for slowCheck, withinLimit := range map[int]int64{never: 1200, 2: 230, 3: 606} {
+		for limit, want := range map[int64]int64{15: withinLimit, 0: 1200} {
+			request := withLimit(limit, wards(200)...)
+			expectDailyLoads(t, &request, exceptAt(slowCheck, always(Unknown, nil), fleet(1200)), want)
+		}
+	}
+}
+
+func TestWithALimitOneWardThatCantBeReachedCanIdleMostOfTheFleet(t *testing.T) {
+	for limit, want := range map[int64][]int64{15: {38, 63, 63}, 0: {1200, 1200, 1200}} {
+		request := withLimit(limit, wards(200)...)
+		expectDailyLoads(t, &request, fleet(1200), 1200, 1200, 1200)
+		expectDailyLoads(t, &request, unless(7, Undeliverable, fleet(1200)), want...)
+	}
 }
 
 func TestANegativeLimitIsRefused(t *testing.T) {

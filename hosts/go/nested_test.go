@@ -63,14 +63,9 @@ func TestAnErrorDescribesItsOwnCallAndKeepsThePlannersOtherCauses(t *testing.T) 
 
 	for _, reason := range reasons {
 		for answers := range len(sixChecks) {
-			checks, isConfirmed := 0, false
-			plan, err := Allocate(t.Context(), withLifeline(20, oldWard, newWard), func(ctx context.Context, loads []int64) (Verdict, error) {
-				if checks++; checks > answers {
-					return 0, reason
-				}
-				isConfirmed = isConfirmed || total(loads) <= 5
-				return fleet(5)(ctx, loads)
-			})
+			planner := exceptAt(answers+1, failsWith(reason), fleet(5))
+			plan, asked, err := allocateAndList(t.Context(), withLifeline(20, oldWard, newWard), planner)
+			isConfirmed := slices.ContainsFunc(asked[:answers], func(loads []int64) bool { return total(loads) <= 5 })
 			if errors.Is(err, ErrBadRequest) || errors.Is(err, ErrNothingConfirmed) == isConfirmed {
 				t.Fatalf("after %d answers and with the plan %v, %q tests as another call's error", answers, plan, err)
 			}

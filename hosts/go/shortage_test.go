@@ -8,39 +8,33 @@ import (
 	. "fairloads"
 )
 
-// loadsInAYear adds up each one's loads over 365 days with a lifeline of 20 liters. Each day, each
-// makes the same request, uses up to that much of its water, and carries its shortfall forward.
-// The water that it starts with can't be drawn, so it always reports at least that.
-func loadsInAYear(t *testing.T, city []Neighborhood, trips int64) []int64 {
+// loadsOver adds up each one's loads over this many days, with a lifeline of 20 liters. The water
+// that it starts with can't be drawn, so it always reports at least that.
+func loadsOver(t *testing.T, days int, city []Neighborhood, planner Planner) []int64 {
 	t.Helper()
-	request, loads := withLifeline(20, slices.Clone(city)...), make([]int64, len(city))
-	for day := range 365 {
-		plan, err := Allocate(t.Context(), request, fleet(trips))
-		if err != nil {
-			t.Fatalf("day %d: %v", day, err)
-		}
-		for i, share := range plan {
+	request, sums := withLifeline(20, slices.Clone(city)...), make([]int64, len(city))
+	for range days {
+		for i, loads := range passDay(t, &request, planner) {
+			sums[i] += loads
 			n := &request.Neighborhoods[i]
-			n.StoredLiters = max(n.StoredLiters+share.Loads*request.LoadLiters-n.RequestedLiters, city[i].StoredLiters)
-			n.ShortfallLiters = share.ShortfallLiters
-			loads[i] += share.Loads
+			n.StoredLiters = max(n.StoredLiters, city[i].StoredLiters)
 		}
 	}
-	return loads
+	return sums
 }
 
 func TestOneLiterInATankDoesntCostAYearsWater(t *testing.T) {
-	city := slices.Repeat([]Neighborhood{wardOf(1800)}, 200)
+	city := wards(200)
 	city[0].StoredLiters = 1
-	if loads := loadsInAYear(t, city, 199); slices.Min(loads) != 363 || slices.Max(loads) != 364 {
+	if loads := loadsOver(t, 365, city, fleet(199)); slices.Min(loads) != 363 || slices.Max(loads) != 364 {
 		t.Errorf("the first got %d loads, and the rest %d to %d", loads[0], slices.Min(loads[1:]), slices.Max(loads[1:]))
 	}
 }
 
 func TestALargeNeighborhoodKeepsUpOverAYear(t *testing.T) {
-	city := slices.Repeat([]Neighborhood{wardOf(1800)}, 200)
+	city := wards(200)
 	city[0] = wardOf(18000)
-	loads := loadsInAYear(t, city, 200)
+	loads := loadsOver(t, 365, city, fleet(200))
 	if least, most := slices.Min(loads[1:]), slices.Max(loads[1:]); loads[0] != 3491 || least != 349 || most != 350 {
 		t.Errorf("the first got %d loads, and the rest %d to %d", loads[0], least, most)
 	}
@@ -60,12 +54,53 @@ func TestADeepShortageIsSharedByResidentsWhateverTheSizesAndDregs(t *testing.T) 
 		trips := 1 + random.Int64N(3*people/9000)
 
 		var perResident []int64
-		for i, loads := range loadsInAYear(t, city, trips) {
+		for i, loads := range loadsOver(t, 365, city, fleet(trips)) {
 			perResident = append(perResident, loads*9000/city[i].Residents)
 		}
 		// They may differ by one load for the smallest, which is 10 liters each, and by the dregs.
 		if slices.Max(perResident)-slices.Min(perResident) > 10+1 {
 			t.Fatalf("%d trips for %+v: a year's liters per resident are %v", trips, city, perResident)
+		}
+	}
+}
+
+func TestAQuarterThatCantBeDrawnKeepsAWardWaitingIfItsReported(t *testing.T) {
+	for _, c := range []struct {
+		capacity, stored int64
+		want             []int64
+	}{
+		{180000, 9000, []int64{0, 30, 30, 30}},
+		{180000, 8999, []int64{22, 23, 23, 22}},
+		{171000, 0, []int64{23, 23, 22, 22}},
+	} {
+		town := wards(4)
+		town[0].CapacityLiters, town[0].StoredLiters = c.capacity, c.stored
+		if got := loadsOver(t, 30, town, fleet(3)); !slices.Equal(got, c.want) {
+			t.Errorf("%d L stored: got %v loads, want %v", c.stored, got, c.want)
+		}
+	}
+}
+
+func TestANewcomerToADeepShortageWaitsUnlessItStartsWithAShortfall(t *testing.T) {
+	const othersShortfall = 4_995_000
+	for shortfall, want := range map[int64]int{0: 742, othersShortfall: 2} {
+		request := withLifeline(20, wards(4)...)
+		for range 60 {
+			passDay(t, &request, fleet(3))
+		}
+		for i, n := range request.Neighborhoods {
+			if n.ShortfallLiters != othersShortfall {
+				t.Fatalf("ward %d is %d L short", i, n.ShortfallLiters)
+			}
+		}
+
+		newcomer := wardOf(1800)
+		newcomer.ShortfallLiters = shortfall
+		request.Neighborhoods = append(request.Neighborhoods, newcomer)
+		for day := 1; day <= want; day++ {
+			if loads := passDay(t, &request, fleet(3))[4]; (loads > 0) != (day == want) {
+				t.Fatalf("it got %d loads on day %d, want its first on day %d", loads, day, want)
+			}
 		}
 	}
 }

@@ -27,3 +27,14 @@ func TestTanksAreTooSmallJustWhenWaterIsOwedAndNoLoadCouldEverFit(t *testing.T) 
 		{"no tanks", 0, TanksTooSmall, 1, 0},
 	})
 }
+
+func TestATankThatHoldsJustOneLoadIsFullWithOneLiter(t *testing.T) {
+	request := withLifeline(20, Neighborhood{"A", 180, 9000, 1, 9000, 0})
+	plan, asked, err := allocateAndList(t.Context(), request, fleet(9))
+	expectPlan(t, plan, err, Plan{{"A", 0, StorageFull, 9000, 3599}})
+	expectChecks(t, asked, [][]int64{{0}})
+
+	request.Neighborhoods[0].StoredLiters = 0
+	plan, err = Allocate(t.Context(), request, fleet(9))
+	expectPlan(t, plan, err, Plan{{"A", 1, RequestMet, 0, 0}})
+}

@@ -62,6 +62,19 @@ func TestTimeoutsArePassedOverOnlyOnRequest(t *testing.T) {
 	expectPlan(t, plan, err, Plan{{"a", 1, TimedOut, 90, 0}, {"b", 10, RequestMet, 0, 0}})
 }
 
+func TestHaltingCanLastForDaysWithNoError(t *testing.T) {
+	planner := unless(199, Unknown, fleet(1200))
+	request := tankersFor(wards(200)...)
+	expectDailyLoads(t, &request, planner, 199, 0, 0)
+
+	request = tankersFor(wards(200)...)
+	request.PassOverTimeouts = true
+	expectDailyLoads(t, &request, planner, 1200, 1200, 1200)
+
+	request = withLifeline(20, wards(200)...)
+	expectDailyLoads(t, &request, planner, 796, 796, 796)
+}
+
 func TestALateYesStillCounts(t *testing.T) {
 	request := twoWards()
 	request.CheckTimeout = time.Millisecond
