@@ -4,10 +4,6 @@ package fairloads
 
 import (
 	"context"
-	"errors"
-	"fmt"
-	"slices"
-	"syscall"
 	"time"
 )
 
@@ -123,142 +119,11 @@ const (
 	OutOfChecks Stop = "out of checks"
 )
 
-// An error from Allocate only tests as one of these if it's true of that call, whatever the planner's
-// error holds.
-var (
-	// ErrBadRequest is wrapped by an error that says which figure is wrong, or which name is repeated.
-	ErrBadRequest = errors.New("fairloads: bad request")
-	// ErrNothingConfirmed means that the planner never answered Deliverable. Its checks may have
-	// timed out or run out, so this doesn't show a shortage. Shortfalls returns what to carry forward.
-	ErrNothingConfirmed = errors.New("fairloads: the planner confirmed no set of loads")
-)
-
-// Allocate gives each load to the worst-served neighborhood that can still take one.
-//
-// Any plan that it returns is the last set of loads that the planner called Deliverable. If ctx
-// ends or the planner fails, it returns that error along with the plan so far, which is nil if
-// there's none. If a valid request ends with no plan, pass the error to Shortfalls for what to carry
-// forward, and for the lifeline gaps. Reaching the CheckLimit with a plan isn't an error.
-//
-// Any number of goroutines may call it at once.
-func Allocate(ctx context.Context, request Request, planner Planner) (Plan, error) {
-	if request.CheckTimeout < 0 {
-		return nil, fmt.Errorf("%w: CheckTimeout can't be negative", ErrBadRequest)
-	}
-	s, err := newSearch(request)
-	if err != nil {
-		return nil, err
-	}
-	defer s.close()
-
-	interruption := run(ctx, s, planner, request.CheckTimeout)
-	plan, shortfalls, err := s.outcome(interruption != nil)
-	if err := errors.Join(interruption, err); err != nil {
-		return plan, &searchError{err, shortfalls}
-	}
-	return plan, nil
-}
-
-// run puts each of the search's proposals to the planner.
-func run(ctx context.Context, s *search, planner Planner, timeout time.Duration) error {
-	for {
-		loads, ok, err := s.proposal()
-		if err != nil {
-			return err
-		}
-		if !ok {
-			if isOut, err := s.isOutOfChecks(); err != nil || !isOut {
-				return err
-			}
-			// The search is unfinished, so a context that ended during its last check interrupted it.
-			return ended(ctx)
-		}
-		if err := ended(ctx); err != nil {
-			return err
-		}
-		verdict, err := check(ctx, planner, loads, timeout)
-		if err != nil {
-			return err
-		}
-		// If the whole allocation's time ran out, that isn't the fault of this check.
-		if err := ended(ctx); err != nil && verdict == Unknown {
-			return err
-		}
-		if err := s.answer(verdict); err != nil {
-			return err
-		}
-	}
-}
-
-// check asks the planner about one set of loads, and decides what its answer shows.
-func check(ctx context.Context, planner Planner, loads []int64, timeout time.Duration) (Verdict, error) {
-	if timeout > 0 {
-		var cancel context.CancelFunc
-		ctx, cancel = context.WithTimeout(ctx, timeout)
-		defer cancel()
-	}
-
-	verdict, err := planner(ctx, loads)
-	_, isVerdict := verdicts[verdict]
-	switch {
-	case err == nil && verdict == Deliverable:
-		return Deliverable, nil
-	case ended(ctx) != nil || isTimeout(err):
-		return Unknown, nil
-	case err != nil:
-		return 0, plannerFailed(err)
-	case !isVerdict:
-		return 0, fmt.Errorf("fairloads: the planner answered %d, which isn't a Verdict", verdict)
-	}
-	return verdict, nil
-}
-
-// plannerFailed wraps the planner's error, which may come from another call of Allocate.
-func plannerFailed(reason error) error {
-	err := fmt.Errorf("fairloads: the planner failed: %w", reason)
-	if errors.Is(err, ErrBadRequest) || errors.Is(err, ErrNothingConfirmed) {
-		return &nestedError{err}
-	}
-	return err
-}
-
-// A nestedError has all of an error's causes but ErrBadRequest and ErrNothingConfirmed. It can't have
-// an Unwrap, since errors.Is would follow that to them.
-type nestedError struct{ error }
-
-func (e *nestedError) Is(target error) bool {
-	return target != ErrBadRequest && target != ErrNothingConfirmed && errors.Is(e.error, target)
-}
-
-func (e *nestedError) As(target any) bool { return errors.As(e.error, target) }
-
-// ended is ctx.Err, except that it doesn't wait for the context's timer to fire. A planner that
-// watches the deadline on its own clock can give up just before that.
-func ended(ctx context.Context) error {
-	if err := ctx.Err(); err != nil {
-		return err
-	}
-	if deadline, ok := ctx.Deadline(); ok && !time.Now().Before(deadline) {
-		return context.DeadlineExceeded
-	}
-	return nil
-}
-
-// isTimeout reports whether err, or any error that it wraps, is a timeout. It has to look inside,
-// since a wrapper such as url.Error says that it isn't one when the cause is two layers down.
-func isTimeout(err error) bool {
-	var timeout interface{ Timeout() bool }
-	// Go calls EAGAIN a timeout, but it's what a solver that couldn't even be started fails with.
-	saysSo := errors.As(err, &timeout) && timeout.Timeout() && !errors.Is(err, syscall.EAGAIN)
-	if saysSo || errors.Is(err, context.DeadlineExceeded) {
-		return true
-	}
-
-	switch wrapper := err.(type) {
-	case interface{ Unwrap() error }:
-		return isTimeout(wrapper.Unwrap())
-	case interface{ Unwrap() []error }:
-		return slices.ContainsFunc(wrapper.Unwrap(), isTimeout)
-	}
-	return false
+// A Shortfall is what one neighborhood carries forward from a day with no plan.
+type Shortfall struct {
+	Name string
+	// ShortfallLiters is its request plus its earlier shortfall, so it replaces the earlier one.
+	ShortfallLiters int64
+	// LifelineGapLiters is how far its stored water is below the lifeline, or 0. Don't carry it forward.
+	LifelineGapLiters int64
 }
