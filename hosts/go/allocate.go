@@ -26,40 +26,42 @@ func Allocate(ctx context.Context, request Request, planner Planner) (Plan, erro
 	defer s.close()
 
 	interruption := run(ctx, s, planner, request.CheckTimeout)
-	plan, shortfalls, err := s.outcome(interruption != nil)
-	if err := errors.Join(interruption, err); err != nil {
-		return plan, &searchError{err, shortfalls}
-	}
-	return plan, nil
+	return conclude(s, interruption)
 }
 
-// run puts each of the search's proposals to the planner.
+// run puts each of the search's proposals to the planner. It returns nil if the search finished or
+// ran out of checks, and otherwise the error that interrupted it.
 func run(ctx context.Context, s *search, planner Planner, timeout time.Duration) error {
 	for {
-		loads, ok, err := s.proposal()
+		state, loads, err := s.next()
 		if err != nil {
 			return err
 		}
-		if !ok {
-			if isOut, err := s.isOutOfChecks(); err != nil || !isOut {
-				return err
-			}
-			// The search is unfinished, so a context that ended during its last check interrupted it.
-			return ended(ctx)
+		switch ctxErr := ended(ctx); {
+		case state == finished:
+			return nil
+		case ctxErr != nil: // This comes before the limit, so that the last allowed check is like any other.
+			return ctxErr
+		case state == outOfChecks:
+			return nil
 		}
-		if err := ended(ctx); err != nil {
-			return err
-		}
+
 		verdict, err := check(ctx, planner, loads, timeout)
 		if err != nil {
-			return err
-		}
-		// If the whole allocation's time ran out, that isn't the fault of this check.
-		if err := ended(ctx); err != nil && verdict == Unknown {
 			return err
 		}
 		if err := s.answer(verdict); err != nil {
 			return err
 		}
 	}
+}
+
+// conclude returns Allocate's results for a search that has stopped. The interruption may be nil.
+func conclude(s *search, interruption error) (Plan, error) {
+	plan, err := s.plan(interruption != nil)
+	if plan != nil || err != nil {
+		return plan, newSearchError(interruption, err, nil)
+	}
+	shortfalls, err := s.shortfalls()
+	return nil, newSearchError(interruption, errors.Join(ErrNothingConfirmed, err), shortfalls)
 }

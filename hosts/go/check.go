@@ -9,27 +9,30 @@ import (
 	"time"
 )
 
-// check asks the planner about one set of loads, and decides what its answer shows.
+// check asks the planner about one set of loads. It returns the verdict that the answer amounts to,
+// or an error that interrupts the search.
 func check(ctx context.Context, planner Planner, loads []int64, timeout time.Duration) (Verdict, error) {
+	checkCtx := ctx
 	if timeout > 0 {
 		var cancel context.CancelFunc
-		ctx, cancel = context.WithTimeout(ctx, timeout)
+		checkCtx, cancel = context.WithTimeout(ctx, timeout)
 		defer cancel()
 	}
 
-	verdict, err := planner(ctx, loads)
-	_, isVerdict := verdicts[verdict]
+	verdict, err := planner(checkCtx, loads)
 	switch {
 	case err == nil && verdict == Deliverable:
 		return Deliverable, nil
-	case ended(ctx) != nil || isTimeout(err):
-		return Unknown, nil
+	case err == nil && verdict == Unknown, ended(checkCtx) != nil, isTimeout(err):
+		// If the whole allocation's time ran out, that isn't the fault of this check.
+		return Unknown, ended(ctx)
 	case err != nil:
 		return 0, plannerFailed(err)
-	case !isVerdict:
+	case verdict == Undeliverable:
+		return Undeliverable, nil
+	default:
 		return 0, fmt.Errorf("fairloads: the planner answered %d, which isn't a Verdict", verdict)
 	}
-	return verdict, nil
 }
 
 // ended is ctx.Err, except that it doesn't wait for the context's timer to fire. A planner that

@@ -25,23 +25,26 @@ func Shortfalls(err error) []Shortfall {
 	return outermost.shortfalls
 }
 
-// A searchError wraps every error that a search ends with. With a plan it has no shortfalls, but it
-// still has to hide any in the planner's error, which may come from another call of Allocate.
+// A planner may call Allocate itself, and fail with that inner call's error. Two types keep that from
+// being taken for the outer call's: a searchError hides its shortfalls, and a nestedError hides its
+// ErrBadRequest or ErrNothingConfirmed.
+
+// A searchError wraps every error that a search ends with. Shortfalls stops at the outermost, so one
+// is needed even with a plan, when it has no shortfalls.
 type searchError struct {
 	error
 	shortfalls []Shortfall
 }
 
-func (e *searchError) Unwrap() error { return e.error }
-
-// plannerFailed wraps the planner's error, which may come from another call of Allocate.
-func plannerFailed(reason error) error {
-	err := fmt.Errorf("fairloads: the planner failed: %w", reason)
-	if errors.Is(err, ErrBadRequest) || errors.Is(err, ErrNothingConfirmed) {
-		return &nestedError{err}
+// newSearchError joins what interrupted a search to why it has no plan. It's nil if both are.
+func newSearchError(interruption, whyNoPlan error, shortfalls []Shortfall) error {
+	if err := errors.Join(interruption, whyNoPlan); err != nil {
+		return &searchError{err, shortfalls}
 	}
-	return err
+	return nil
 }
+
+func (e *searchError) Unwrap() error { return e.error }
 
 // A nestedError has all of an error's causes but ErrBadRequest and ErrNothingConfirmed. It can't have
 // an Unwrap, since errors.Is would follow that to them.
@@ -52,3 +55,12 @@ func (e *nestedError) Is(target error) bool {
 }
 
 func (e *nestedError) As(target any) bool { return errors.As(e.error, target) }
+
+// plannerFailed wraps the planner's error, in a nestedError if it has something to hide.
+func plannerFailed(reason error) error {
+	err := fmt.Errorf("fairloads: the planner failed: %w", reason)
+	if errors.Is(err, ErrBadRequest) || errors.Is(err, ErrNothingConfirmed) {
+		return &nestedError{err}
+	}
+	return err
+}

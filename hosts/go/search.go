@@ -17,7 +17,6 @@ import "C"
 
 import (
 	"embed"
-	"errors"
 	"fmt"
 	"runtime"
 	"slices"
@@ -135,6 +134,28 @@ func (s *search) close() {
 	C.free(unsafe.Pointer(s.c))
 }
 
+// A searchState says whether there's another check to make, or why not.
+type searchState int
+
+const (
+	proposing searchState = iota + 1
+	finished
+	outOfChecks // The limit was reached while somebody was still waiting.
+)
+
+// next returns the search's state, and while it's proposing, a copy of the loads to check.
+func (s *search) next() (searchState, []int64, error) {
+	loads, ok, err := s.proposal()
+	if ok || err != nil {
+		return proposing, loads, err
+	}
+	isOut, err := s.isOutOfChecks()
+	if isOut {
+		return outOfChecks, nil, err
+	}
+	return finished, nil, err
+}
+
 // proposal returns a copy of the loads to check next, or false if there are no more checks to make.
 func (s *search) proposal() ([]int64, bool, error) {
 	result := &s.c.proposal
@@ -167,18 +188,14 @@ func (s *search) answer(verdict Verdict) error {
 	})
 }
 
-// outcome returns the plan so far, or if there's none, the shortfalls and ErrNothingConfirmed.
-func (s *search) outcome(isInterrupted bool) (Plan, []Shortfall, error) {
+// plan returns the plan so far, or nil if the planner has confirmed nothing.
+func (s *search) plan(isInterrupted bool) (Plan, error) {
 	result := &s.c.plan
 	err := call(func() C.fairloads_TryStatus {
 		return C.fairloads_try_Search_plan(&s.c.heap, s.handle, C.bool(isInterrupted), result)
 	})
-	if err != nil {
-		return nil, nil, err
-	}
-	if !result.is_some {
-		shortfalls, err := s.shortfalls()
-		return nil, shortfalls, errors.Join(ErrNothingConfirmed, err)
+	if err != nil || !result.is_some {
+		return nil, err
 	}
 
 	loads, shortfalls := view(result.value.loads), view(result.value.shortfall_liters)
@@ -193,7 +210,7 @@ func (s *search) outcome(isInterrupted bool) (Plan, []Shortfall, error) {
 			LifelineGapLiters: gaps[i],
 		}
 	}
-	return plan, nil, nil
+	return plan, nil
 }
 
 func (s *search) shortfalls() ([]Shortfall, error) {
