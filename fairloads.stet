@@ -4,9 +4,8 @@
 // the `answer`, until there are no more. So the library never waits, and never calls the caller.
 //
 // Checks are slow, so the first proposal is all that everyone wants. If that doesn't pass, loads
-// are added in batches, always in the fair order. Batches double while they pass. When one doesn't,
-// the search halves the distance to it until a single load is to blame, and stops that
-// neighborhood. A limit on checks ends the search early, and changes nothing before that.
+// are added in batches, always in the fair order. A limit on checks ends the search early, and
+// changes nothing before that.
 
 part proofs/limit
 
@@ -24,6 +23,7 @@ import ./request {
   BadRequest, Loads, Neighborhood, Request, is_first_repeat, lifeline_fits, most_loads,
   names_differ,
 }
+import ./batching { Batching }
 
 type CheckCount = Int where it >= 0
 
@@ -32,16 +32,12 @@ pub type Search {
   // What the planner has to check next. It's none once the search has finished, or has no check
   // left.
   proposed: List<Loads>?,
-  // The most checks that the caller allows, or 0 for no limit.
+  // The most checks that the caller allows, or 0 for no limit. Only claims read it, to compare it
+  // with the list of checks. A build keeps neither, so the code counts down `checks_left` instead.
   check_limit: ProofOnly<Int>,
-  // How many of those are left, or none if there's no limit.
+  // How many more checks may be made, or none if there's no limit.
   checks_left: CheckCount?,
-  // The most loads that the next proposal may add.
-  batch_size: i128,
-  // The smallest set that's been refused since a neighborhood was last stopped.
-  refusal: Check? = none,
-  // The set that the search is closing in on: that refusal, or a smaller set that timed out.
-  setback: Check? = none,
+  batching: Batching,
 }
   claim if @proposed is some(loads) {
     @allocation.may_become(loads)
@@ -51,12 +47,12 @@ pub type Search {
   claim if @allocation.is_settled() {
     @proposed is none or not @allocation.is_confirmed
   } else {
-    @batch_size >= 1 and if @proposed is some(loads) { @allocation.added_by(loads) >= 1 }
+    @batching.size >= 1 and if @proposed is some(loads) { @allocation.added_by(loads) >= 1 }
   }
   claim if @proposed is none and not @allocation.is_confirmed {
     @allocation.is_hopeless() or @is_at_limit()
   }
-  claim if @setback is some(check) {
+  claim if @batching.setback is some(check) {
     @allocation.checks.has(check)
       and check.verdict is not :deliverable
       and is_fair(@allocation.request, @allocation.ceilings, check.loads)
@@ -67,15 +63,15 @@ pub type Search {
   // A refused set is out of reach, or has all the loads of `refusal`, which proposals stay below.
   claim every check in @allocation.checks {
     if check.verdict is :undeliverable and is_within(check.loads, @allocation.ceilings) {
-      @refusal is some(smallest) and is_within(smallest.loads, check.loads)
+      @batching.refusal is some(smallest) and is_within(smallest.loads, check.loads)
     }
   }
 
-  claim if @refusal is some(check) {
+  claim if @batching.refusal is some(check) {
     @allocation.checks.has(check)
       and check.verdict is :undeliverable
       and @allocation.may_become(check.loads)
-      and @setback is some(setback)
+      and @batching.setback is some(setback)
       and is_within(setback.loads, check.loads)
       and (setback == check or setback.loads.sum() < check.loads.sum())
       and if @proposed is some(loads) { loads.sum() < check.loads.sum() }
@@ -90,7 +86,8 @@ pub type Search {
 
   claim if @is_at_limit() { @proposed is none }
 
-// Whether the planner has answered as many checks as the caller allows.
+// Whether the planner has answered as many checks as the caller allows. The search may also have
+// finished on the last of them, and then it isn't `is_out_of_checks`.
 spec fn Search.is_at_limit(self) -> Bool {
   @check_limit >= 1 and @allocation.checks.size == @check_limit
 }
@@ -107,7 +104,9 @@ spec fn Search.most_checks_left(self) -> Int {
   loads = @proposed else return 0
   undecided = @allocation.added_by(@allocation.ceilings)
   batch = @allocation.added_by(loads)
-  is_second_try = batch <= 1 and @setback == Check { loads, verdict: :timed_out }
+
+  // If a second try times out, `answer` sees a second timeout, and gives the set up.
+  is_second_try = batch <= 1 and @batching.setback == Check { loads, verdict: :timed_out }
   3 * undecided + batch + if is_second_try { 1 } else { 2 }
 }
 
@@ -160,7 +159,7 @@ export fn Search.new(
     proposed: allocation.ceilings,
     check_limit: proof_only(check_limit),
     checks_left,
-    batch_size: neighborhoods.size,
+    batching: Batching(neighborhoods.size),
     allocation,
   }
 }
@@ -197,10 +196,11 @@ export fn Search.proposal(self) -> List<Loads>? {
   @proposed
 }
 
-// Whether the limit on checks has been reached while somebody is still waiting for a load.
+// Whether the limit cut the search short: it was reached while somebody was still waiting.
 export fn Search.is_out_of_checks(self) -> Bool {
   claim terminates
   claim never panics
+  claim result == (@is_at_limit() and not @allocation.is_settled())
 
   @checks_left == 0 and not @allocation.is_settled()
 }
@@ -218,82 +218,43 @@ export fn Search.answer(edit self, verdict: Verdict) {
   claim never panics
 
   check = Check { loads: @proposed else panic("the require rules this out"), verdict }
+
+  // A proposal is part of the setback, so confirming it leaves the setback still to be reached.
   proof fair_sets_nest(
     @allocation.request,
     @allocation.ceilings,
     check.loads,
-    (@setback else check).loads,
+    (@batching.setback else check).loads,
   )
-  is_repeat = @setback == check
-  is_hopeless = @allocation.is_settled() and (verdict is :undeliverable or is_repeat)
-  if verdict is :deliverable {
-    @batch_size = 2 * loads_added(@allocation.loads, check.loads)
-    if @setback?.loads == check.loads { @setback = @refusal }
-  } else {
-    @setback = check
-    if verdict is :undeliverable { @refusal = check }
-  }
 
+  // Once the allocation is settled, the only proposal is the last resort: the set with no loads.
+  is_second_timeout = @batching.is_second_timeout(check)
+  is_hopeless = @allocation.is_settled() and (verdict is :undeliverable or is_second_timeout)
+
+  @batching.adjust(check, @allocation.loads)
   @allocation.record(check)
 
+  // No refusal is forgotten. Stopping a neighborhood then puts them all out of reach.
   prove every earlier in @allocation.checks {
     if earlier.verdict is :undeliverable and is_within(earlier.loads, @allocation.ceilings) {
-      @refusal is some(refusal) and is_within(refusal.loads, earlier.loads)
+      @batching.refusal is some(refusal) and is_within(refusal.loads, earlier.loads)
     }
   }
 
-  // Once all but one load of the setback are confirmed, a refusal needn't be checked again. A
-  // timeout is, or one slow moment early on would end the whole search when it got this far.
-  if @setback is some(setback)
-      and (setback.verdict is :undeliverable or is_repeat)
-      and @allocation.stop_at(setback) {
-    @refusal = none
-    @setback = none
-    @batch_size = 1
+  @batching.stop_if_to_blame(edit @allocation, is_second_timeout)
+  @checks_left = one_fewer(@checks_left)
+  @proposed = if is_hopeless or @checks_left == 0 {
+    none
+  } else {
+    @batching.next_proposal(@allocation)
   }
-
-  if @checks_left is some(left) { @checks_left = left - 1 }
-  is_over = is_hopeless or @checks_left == 0
-  @proposed = if is_over { none } else { next_proposal(@allocation, @batch_size, @setback) }
 }
 
-fn loads_added(before: [Loads], after: [Loads]) -> i128 {
-  claim result == after.sum() - before.sum()
+fn one_fewer(checks_left: CheckCount?) -> CheckCount? {
+  require checks_left != 0
 
-  after.sum(loads => i128(loads)) - before.sum(loads => i128(loads))
-}
-
-fn next_proposal(allocation: Allocation, batch_size: i128, setback: Check?) -> List<Loads>? {
-  claim if result is some(loads) { allocation.may_become(loads) } else { allocation.is_settled() }
-  claim if allocation.is_settled() {
-    if allocation.is_confirmed { result is none } else { result == allocation.loads }
-  }
-
-  claim if not allocation.is_settled() and batch_size >= 1 {
-    result is some(loads) and 1 <= allocation.added_by(loads) <= batch_size
-  }
-
-  // A setback is halved, or if it's of a single load, asked about again.
-  claim if not allocation.is_settled()
-      and batch_size >= 1
-      and result is some(loads)
-      and setback is some(check)
-      and allocation.may_become(check.loads) {
-    distance = allocation.added_by(check.loads)
-    allocation.added_by(loads) <= max(distance / 2, 1) and if distance == 1 { loads == check.loads }
-  }
-
-  if not allocation.is_settled() {
-    count = match setback {
-      some(check) => min(batch_size, max(loads_added(allocation.loads, check.loads) / 2, 1))
-      none => batch_size
-    }
-
-    return raise(allocation.request, allocation.ceilings, allocation.loads, count)
-  }
-
-  // Even a plan with no loads has to be confirmed, so that's the last resort.
-  if allocation.is_confirmed { none } else { allocation.loads }
+  left = try checks_left
+  left - 1
 }
 
 // The plan so far, which is the final one if there's no proposal left. It's none only if the

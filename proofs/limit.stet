@@ -6,9 +6,7 @@ part of fairloads
 spec fn are_in_step(limited: Search, free: Search) -> Bool {
   free.check_limit == 0
     and identical(limited.allocation, free.allocation)
-    and limited.batch_size == free.batch_size
-    and limited.refusal == free.refusal
-    and limited.setback == free.setback
+    and identical(limited.batching, free.batching)
     and limited.proposed == if limited.is_at_limit() { none } else { free.proposed }
 }
 
@@ -34,9 +32,7 @@ pub fn searches_stay_in_step(edit limited: Search, edit free: Search, verdict: V
   limited.answer(verdict)
   free.answer(verdict)
   prove identical(limited.allocation, free.allocation)
-  prove limited.batch_size == free.batch_size
-  prove limited.refusal == free.refusal
-  prove identical(limited.setback, free.setback)
+  prove identical(limited.batching, free.batching)
   prove free.checks_left is none
   prove if not limited.is_at_limit() { (limited.proposed is none) == (free.proposed is none) }
   prove if not limited.is_at_limit() { limited.proposed == free.proposed }
