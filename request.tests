@@ -74,7 +74,7 @@ test "a lifeline is refused for the first neighborhood whose liters would overfl
   expect Request(9_000, town, lifeline: 7) fails :lifeline_overflows(1)
 }
 
-test "a bad lifeline is reported last" {
+test "a bad lifeline is reported after bad figures and repeated names" {
   lifeline = each(-1, Int.max_value())
   expect Request(0, [ward], lifeline) fails :load_size
   expect Request(

@@ -3,9 +3,7 @@ package fairloads_test
 import (
 	"context"
 	"errors"
-	"math"
 	"slices"
-	"strings"
 	"sync"
 	"testing"
 
@@ -29,27 +27,6 @@ func TestEveryFigureReachesTheLibrary(t *testing.T) {
 func TestNoNeighborhoods(t *testing.T) {
 	plan, err := Allocate(t.Context(), Request{LoadLiters: 10}, fleet(0))
 	expectPlan(t, plan, err, Plan{})
-}
-
-func TestBadFiguresAreNamed(t *testing.T) {
-	for message, spoil := range map[string]func(*Request){
-		"a load has to be":         func(r *Request) { r.LoadLiters = 0 },
-		"CheckTimeout can't be":    func(r *Request) { r.CheckTimeout = -1 },
-		`1 ("b"): it needs`:        func(r *Request) { r.Neighborhoods[1].Residents = 0 },
-		`1 ("b"): liters can't be`: func(r *Request) { r.Neighborhoods[1].StoredLiters = -1 },
-		`0 ("a"): it stores more`:  func(r *Request) { r.Neighborhoods[0].StoredLiters = 1001 },
-		`0 ("a"): its request and`: func(r *Request) { r.Neighborhoods[0].ShortfallLiters = math.MaxInt64 },
-	} {
-		request := twoWards()
-		spoil(&request)
-		plan, err := Allocate(t.Context(), request, nil)
-		if plan != nil || !errors.Is(err, ErrBadRequest) || !strings.Contains(err.Error(), message) {
-			t.Errorf("got %v and error %v, want an error with %s", plan, err, message)
-		}
-		if shortfalls := Shortfalls(err); shortfalls != nil {
-			t.Errorf("%v has the shortfalls %v", err, shortfalls)
-		}
-	}
 }
 
 func TestNoPlanUnlessOneIsConfirmed(t *testing.T) {

@@ -9,30 +9,6 @@ import (
 	. "fairloads"
 )
 
-func TestANegativeLifelineIsRefused(t *testing.T) {
-	expectBadRequest(t, withLifeline(-1, oldWard, newWard), "the lifeline can't be negative")
-	expectBadRequest(t, withLifeline(math.MinInt64), "the lifeline can't be negative")
-}
-
-func TestALifelineIsRefusedForTheFirstNeighborhoodThatItOverflows(t *testing.T) {
-	const why = ": the lifeline times its residents overflows an int64"
-	expectBadRequest(t, withLifeline(2, newWard, wardK), `neighborhood 1 ("K")`+why)
-	expectBadRequest(t, withLifeline(1<<62, newWard, wardK), `neighborhood 0 ("New")`+why)
-}
-
-func TestABadLifelineIsReportedLast(t *testing.T) {
-	for _, lifeline := range []int64{-1, math.MaxInt64} {
-		request := withLifeline(lifeline, newWard, newWard)
-		expectBadRequest(t, request, `neighborhoods 0 and 1 are both named "New"`)
-		request.Neighborhoods[1].Residents = 0
-		expectBadRequest(t, request, `neighborhood 1 ("New"): it needs at least one resident`)
-		request.LoadLiters = 0
-		expectBadRequest(t, request, "a load has to be at least one liter")
-		request.CheckTimeout = -1
-		expectBadRequest(t, request, "CheckTimeout can't be negative")
-	}
-}
-
 func TestALifelineRaisesNoLimitAndCostsNoCheck(t *testing.T) {
 	request := withLifeline(20,
 		Neighborhood{"F", 900, 90000, 0, 0, 0},

@@ -93,24 +93,3 @@ func TestWithALimitOneWardThatCantBeReachedCanIdleMostOfTheFleet(t *testing.T) {
 		expectDailyLoads(t, &request, unless(7, Undeliverable, fleet(1200)), want...)
 	}
 }
-
-func TestANegativeLimitIsRefused(t *testing.T) {
-	for _, limit := range []int64{-1, math.MinInt64} {
-		expectBadRequest(t, withLimit(limit, oldWard, newWard), "CheckLimit can't be negative")
-	}
-}
-
-func TestANegativeLimitIsReportedLast(t *testing.T) {
-	expectBadRequest(t, withLimit(-1, newWard, newWard), `neighborhoods 0 and 1 are both named "New"`)
-
-	request := withLimit(-1, newWard, wardK)
-	expectBadRequest(t, request, `neighborhood 1 ("K"): the lifeline times its residents overflows an int64`)
-	request.LifelineLitersPerResident = -1
-	expectBadRequest(t, request, "the lifeline can't be negative")
-	request.Neighborhoods[1].Residents = 0
-	expectBadRequest(t, request, `neighborhood 1 ("K"): it needs at least one resident`)
-	request.LoadLiters = 0
-	expectBadRequest(t, request, "a load has to be at least one liter")
-	request.CheckTimeout = -1
-	expectBadRequest(t, request, "CheckTimeout can't be negative")
-}

@@ -27,16 +27,6 @@ func TestOtherSpellingsAndEmptyNamesArentRepeats(t *testing.T) {
 	})
 }
 
-func TestABadFigureIsReportedAheadOfARepeatedName(t *testing.T) {
-	request := saidapets("a", "a", "b")
-	request.Neighborhoods[2].Residents = 0
-	expectBadRequest(t, request, `neighborhood 2 ("b"): it needs at least one resident`)
-	request.LoadLiters = 0
-	expectBadRequest(t, request, "a load has to be at least one liter")
-	request.CheckTimeout = -1
-	expectBadRequest(t, request, "CheckTimeout can't be negative")
-}
-
 // repeatMessage is what a list of names should be refused with, or "" if it should be accepted.
 func repeatMessage(names []string) string {
 	for second, name := range names {
