@@ -110,15 +110,18 @@ spec fn Search.most_checks_left(self) -> Int {
   3 * undecided + batch + if is_second_try { 1 } else { 2 }
 }
 
-// A `check_limit` of 0 means no limit.
+// A `check_limit` of 0 means no limit. The caller times its own checks, so `check_timeout` may be
+// in any unit. It's only passed so that `Request.new` can judge the whole request.
 export fn Search.new(
   load_liters: Int,
   neighborhoods: [Neighborhood],
   on_timeout: OnTimeout,
   lifeline: Int = 0,
   check_limit: Int = 0,
+  check_timeout: Int = 0,
 ) -> Search fails BadRequest {
-  spec are_figures_good = load_liters >= 1 and neighborhoods.all(each => each.flaw() is none)
+  spec are_figures_good =
+    check_timeout >= 0 and load_liters >= 1 and neighborhoods.all(each => each.flaw() is none)
   spec is_rest_good = are_figures_good and names_differ(neighborhoods, neighborhoods.size)
   spec is_lifeline_good =
     lifeline >= 0 and lifeline_fits(lifeline, neighborhoods, neighborhoods.size)
@@ -126,6 +129,7 @@ export fn Search.new(
   claim terminates
   claim never panics
   claim succeeds == (is_rest_good and is_lifeline_good and check_limit >= 0)
+  claim (fails :negative_check_timeout) == (check_timeout < 0)
   claim if fails :neighborhood(bad) { neighborhoods.get(bad.index)?.flaw() == bad.flaw }
   claim if fails :repeated_name(repeat) {
     are_figures_good and is_first_repeat(neighborhoods, repeat)
@@ -152,8 +156,8 @@ export fn Search.new(
       and result.allocation.checks.is_empty()
   }
 
-  allocation = Allocation(Request(load_liters, neighborhoods, lifeline), on_timeout)
-  if check_limit < 0 { fail :negative_check_limit }
+  request = Request(load_liters, neighborhoods, lifeline, check_limit, check_timeout)
+  allocation = Allocation(request, on_timeout)
   checks_left: CheckCount? = if check_limit == 0 { none } else { check_limit }
   Search {
     proposed: allocation.ceilings,

@@ -26,6 +26,7 @@ pub data BadNeighborhood { index: Int, flaw: Flaw }
 pub data Repeat { first: Int, second: Int }
 
 pub type BadRequest =
+  | negative_check_timeout
   | load_size
   | neighborhood(BadNeighborhood)
   | repeated_name(Repeat)
@@ -108,20 +109,30 @@ pub spec fn lifeline_fits(lifeline: Int, neighborhoods: [Neighborhood], count: I
   every index in 0..count { lifeline * neighborhoods[index].residents <= Int.max_value() }
 }
 
-pub fn Request.new(load_liters: Int, neighborhoods: [Neighborhood], lifeline: Int = 0) -> Request
-    fails BadRequest {
+// Judges all that the caller gave, and fails with the first fault in the order below. The limit and
+// the timeout are judged here too, but aren't kept, since nobody's place in line depends on them.
+pub fn Request.new(
+  load_liters: Int,
+  neighborhoods: [Neighborhood],
+  lifeline: Int = 0,
+  check_limit: Int = 0,
+  check_timeout: Int = 0,
+) -> Request fails BadRequest {
   claim succeeds
-    == (load_liters >= 1
+    == (check_timeout >= 0
+      and load_liters >= 1
       and neighborhoods.all(each => each.flaw() is none)
       and names_differ(neighborhoods, neighborhoods.size)
       and lifeline >= 0
-      and lifeline_fits(lifeline, neighborhoods, neighborhoods.size))
+      and lifeline_fits(lifeline, neighborhoods, neighborhoods.size)
+      and check_limit >= 0)
   claim if succeeds {
     result.load_liters == load_liters
       and result.neighborhoods == neighborhoods
       and result.lifeline == lifeline
   }
 
+  if check_timeout < 0 { fail :negative_check_timeout }
   if load_liters < 1 { fail :load_size }
   var checked = List<Checked>()
   for index, neighborhood in neighborhoods {
@@ -137,6 +148,7 @@ pub fn Request.new(load_liters: Int, neighborhoods: [Neighborhood], lifeline: In
     if lifeline.checked_mul(neighborhood.residents) is none { fail :lifeline_overflows(index) }
   }
 
+  if check_limit < 0 { fail :negative_check_limit }
   Request { load_liters, neighborhoods: checked, lifeline }
 }
 

@@ -52,6 +52,7 @@ test "bad figures are refused, with where and why" {
 }
 
 expect Request(0, [ward]) fails :load_size
+expect Request(0, [ward], check_timeout: -1) fails :negative_check_timeout
 
 fn wards_named(names: [Str]) -> List<Neighborhood> {
   names.map(name => Neighborhood { ..ward, name: name.bytes })

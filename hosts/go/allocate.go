@@ -3,7 +3,6 @@ package fairloads
 import (
 	"context"
 	"errors"
-	"fmt"
 	"time"
 )
 
@@ -16,9 +15,6 @@ import (
 //
 // Any number of goroutines may call it at once.
 func Allocate(ctx context.Context, request Request, planner Planner) (Plan, error) {
-	if request.CheckTimeout < 0 {
-		return nil, fmt.Errorf("%w: CheckTimeout can't be negative", ErrBadRequest)
-	}
 	s, err := newSearch(request)
 	if err != nil {
 		return nil, err

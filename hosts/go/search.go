@@ -89,10 +89,10 @@ func newSearch(request Request) (*search, error) {
 		neighborhoods: slices.Clone(request.Neighborhoods),
 	}
 	loadLiters, lifeline := C.int64_t(request.LoadLiters), C.int64_t(request.LifelineLitersPerResident)
-	checkLimit := C.int64_t(request.CheckLimit)
+	limit, timeout := C.int64_t(request.CheckLimit), C.int64_t(request.CheckTimeout)
 	result := &s.c.search
 	err := call(func() C.fairloads_TryStatus {
-		return C.fairloads_try_Search_new(&s.c.heap, loadLiters, slice, onTimeout, lifeline, checkLimit, result)
+		return C.fairloads_try_Search_new(&s.c.heap, loadLiters, slice, onTimeout, lifeline, limit, timeout, result)
 	})
 	if err == nil && result.kind == C.fairloads_SearchOrBadRequest_failed {
 		err = s.badRequest((*C.fairloads_BadRequest)(unsafe.Pointer(&result.anon0)))
@@ -105,24 +105,30 @@ func newSearch(request Request) (*search, error) {
 	return s, nil
 }
 
+// badRequest puts a fault into words. Request.new, in request.stet, decides which one is reported.
 func (s *search) badRequest(problem *C.fairloads_BadRequest) error {
+	details := unsafe.Pointer(&problem.anon0)
 	switch problem.kind {
+	case C.fairloads_BadRequest_negative_check_timeout:
+		return fmt.Errorf("%w: CheckTimeout can't be negative", ErrBadRequest)
 	case C.fairloads_BadRequest_load_size:
 		return fmt.Errorf("%w: a load has to be at least one liter", ErrBadRequest)
+	case C.fairloads_BadRequest_neighborhood:
+		bad := (*C.fairloads_BadNeighborhood)(details)
+		return s.badNeighborhood(bad.index, flaws[bad.flaw])
 	case C.fairloads_BadRequest_repeated_name:
-		at := (*C.fairloads_Repeat)(unsafe.Pointer(&problem.anon0))
+		at := (*C.fairloads_Repeat)(details)
 		name := s.neighborhoods[at.first].Name
 		return fmt.Errorf("%w: neighborhoods %d and %d are both named %q", ErrBadRequest, at.first, at.second, name)
 	case C.fairloads_BadRequest_negative_lifeline:
 		return fmt.Errorf("%w: the lifeline can't be negative", ErrBadRequest)
 	case C.fairloads_BadRequest_lifeline_overflows:
-		index := *(*C.int64_t)(unsafe.Pointer(&problem.anon0))
-		return s.badNeighborhood(index, "the lifeline times its residents overflows an int64")
+		return s.badNeighborhood(*(*C.int64_t)(details), "the lifeline times its residents overflows an int64")
 	case C.fairloads_BadRequest_negative_check_limit:
 		return fmt.Errorf("%w: CheckLimit can't be negative", ErrBadRequest)
+	default:
+		return ErrBadRequest // A fault that has no words here yet is still refused.
 	}
-	bad := (*C.fairloads_BadNeighborhood)(unsafe.Pointer(&problem.anon0))
-	return s.badNeighborhood(bad.index, flaws[bad.flaw])
 }
 
 func (s *search) badNeighborhood(index C.int64_t, why string) error {
