@@ -4,8 +4,8 @@
 must only panic explicitly
 
 import ./order {
-  fewer_loads_pass_nobody, stays_behind, fits, goes_first, has_room_for, is_below_lifeline, is_fair,
-  is_within, nobody_passed, only_lifelines_passed,
+  fewer_loads_pass_nobody, stays_behind, fits, goes_first, is_fair, is_within, nobody_passed,
+  only_lifelines_passed,
 }
 import ./request { Loads, Request, most_loads, shortfall_after, storable_loads, wanted_loads }
 
@@ -79,14 +79,14 @@ pub type Allocation {
   }
 
   claim every index, stop in @stops {
-    (stop is :tanks_too_small) == needs_larger_tanks(@request, index)
+    (stop is :tanks_too_small) == @request.needs_larger_tanks(index)
   }
 
   claim every index in 0..@loads.size {
     match @stops[index] {
-      :request_met => covers_request(@request, index, @ceilings[index])
-      :storage_full | :tanks_too_small => not has_room_for(@request, index, @ceilings[index] + 1)
-        and not covers_request(@request, index, @ceilings[index])
+      :request_met => @request.covers_request(index, @ceilings[index])
+      :storage_full | :tanks_too_small => not @request.has_room_for(index, @ceilings[index] + 1)
+        and not @request.covers_request(index, @ceilings[index])
       :refused => @loads[index] == @ceilings[index]
         and next_load_got(:undeliverable, @request, @checks, @loads, index)
       :timed_out => @loads[index] == @ceilings[index]
@@ -95,27 +95,12 @@ pub type Allocation {
           only_lifelines_passed(@request, @ceilings, index, @ceilings[index])
         }
       :held_back => @on_timeout is :halt
-        and not is_below_lifeline(@request, index, @ceilings[index])
+        and not @request.is_below_lifeline(index, @ceilings[index])
         and nobody_passed(@request, @ceilings, index, @ceilings[index])
         and is_behind_a_timeout(@request, @stops, @ceilings, index)
       :interrupted | :out_of_checks => false
     }
   }
-
-pub spec fn covers_request(request: Request, index: Int, loads: Int) -> Bool {
-  require 0 <= index < request.neighborhoods.size
-
-  neighborhood = request.neighborhoods[index]
-  loads * request.load_liters >= neighborhood.requested_liters + neighborhood.shortfall_liters
-}
-
-pub spec fn needs_larger_tanks(request: Request, index: Int) -> Bool {
-  require 0 <= index < request.neighborhoods.size
-
-  neighborhood = request.neighborhoods[index]
-  neighborhood.requested_liters + neighborhood.shortfall_liters > 0
-    and neighborhood.capacity_liters < request.load_liters
-}
 
 // Whether a neighborhood that timed out is worse served than `index`, when each has `loads`.
 pub spec fn is_behind_a_timeout(
@@ -288,8 +273,8 @@ spec fn is_held_to_lifeline(
   require 0 <= index < request.neighborhoods.size
 
   loads <= ceiling <= before
-    and (ceiling == loads or is_below_lifeline(request, index, ceiling - 1))
-    and (ceiling == before or not is_below_lifeline(request, index, ceiling))
+    and (ceiling == loads or request.is_below_lifeline(index, ceiling - 1))
+    and (ceiling == before or not request.is_below_lifeline(index, ceiling))
 }
 
 // Lowers the ceilings so that only those below the lifeline get more, and only until they reach it.

@@ -12,12 +12,11 @@ part proofs/limit
 must only panic explicitly
 
 import ./allocation {
-  Allocation, Check, OnTimeout, Plan, Verdict, covers_request, is_behind_a_timeout,
-  needs_larger_tanks, next_load_got,
+  Allocation, Check, OnTimeout, Plan, Verdict, is_behind_a_timeout, next_load_got,
 }
 import ./order {
-  fair_sets_nest, fewer_loads_pass_nobody, has_room_for, is_below_lifeline, is_fair, is_within,
-  nobody_passed, only_lifelines_passed, raise,
+  fair_sets_nest, fewer_loads_pass_nobody, is_fair, is_within, nobody_passed, only_lifelines_passed,
+  raise,
 }
 import ./request {
   BadRequest, Loads, Neighborhood, Request, is_first_repeat, lifeline_fits, most_loads,
@@ -291,7 +290,7 @@ export fn Search.plan(self, is_interrupted: Bool = false) -> Plan? {
   // Nobody receives more than they can store, or a whole load more than they're owed.
   claim if result is some(plan) {
     plan.loads.size == request.neighborhoods.size and every index, loads in plan.loads {
-      has_room_for(request, index, loads) and not covers_request(request, index, loads - 1)
+      request.has_room_for(index, loads) and not request.covers_request(index, loads - 1)
     }
   }
 
@@ -300,14 +299,14 @@ export fn Search.plan(self, is_interrupted: Bool = false) -> Plan? {
   claim if result is some(plan) {
     plan.stops.size == plan.loads.size and every index, loads in plan.loads {
       match plan.stops[index] {
-        :request_met => covers_request(request, index, loads)
-        :storage_full | :tanks_too_small => not has_room_for(request, index, loads + 1)
+        :request_met => request.covers_request(index, loads)
+        :storage_full | :tanks_too_small => not request.has_room_for(index, loads + 1)
         :refused => next_load_got(:undeliverable, request, checks, plan.loads, index)
         :timed_out => next_load_got(:timed_out, request, checks, plan.loads, index)
           and if halts { only_lifelines_passed(request, plan.loads, index, loads) }
         :held_back => halts
           and is_behind_a_timeout(request, plan.stops, plan.loads, index)
-          and not is_below_lifeline(request, index, loads)
+          and not request.is_below_lifeline(index, loads)
           and nobody_passed(request, plan.loads, index, loads)
         :interrupted => (@proposed is not none or (is_interrupted and @is_at_limit()))
           and nobody_passed(request, plan.loads, index, loads)
@@ -322,12 +321,12 @@ export fn Search.plan(self, is_interrupted: Bool = false) -> Plan? {
   // those.
   claim if result is some(plan) {
     every index, loads in plan.loads {
-      is_waiting = is_below_lifeline(request, index, loads)
-        and not covers_request(request, index, loads)
-        and has_room_for(request, index, loads + 1)
+      is_waiting = request.is_below_lifeline(index, loads)
+        and not request.covers_request(index, loads)
+        and request.has_room_for(index, loads + 1)
       is_let_go = plan.stops[index] is :refused or (plan.stops[index] is :timed_out and not halts)
       if is_waiting and not is_let_go {
-        every other, had in plan.loads { had == 0 or is_below_lifeline(request, other, had - 1) }
+        every other, had in plan.loads { had == 0 or request.is_below_lifeline(other, had - 1) }
       }
     }
   }
@@ -337,10 +336,10 @@ export fn Search.plan(self, is_interrupted: Bool = false) -> Plan? {
   claim if result is some(plan) {
     every index, stop in plan.stops {
       loads = plan.loads[index]
-      if covers_request(request, index, loads) {
+      if request.covers_request(index, loads) {
         stop is :request_met
       } else {
-        stop is :storage_full | :tanks_too_small or has_room_for(request, index, loads + 1)
+        stop is :storage_full | :tanks_too_small or request.has_room_for(index, loads + 1)
       }
     }
   }
@@ -360,7 +359,7 @@ export fn Search.plan(self, is_interrupted: Bool = false) -> Plan? {
   // They're called too small exactly when water is owed and a load is more than they can hold.
   claim if result is some(plan) {
     every index, stop in plan.stops {
-      (stop is :tanks_too_small) == needs_larger_tanks(request, index)
+      (stop is :tanks_too_small) == request.needs_larger_tanks(index)
     }
   }
 

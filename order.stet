@@ -7,26 +7,13 @@ must only panic explicitly
 
 import ./request { Loads, Request }
 
-// The water in a neighborhood's tanks once it has had these loads.
-pub spec fn water(request: Request, index: Int, loads: Int) -> Int {
-  require 0 <= index < request.neighborhoods.size
-
-  request.neighborhoods[index].stored_liters + loads * request.load_liters
-}
-
-pub spec fn is_below_lifeline(request: Request, index: Int, loads: Int) -> Bool {
-  require 0 <= index < request.neighborhoods.size
-
-  water(request, index, loads) < request.lifeline * request.neighborhoods[index].residents
-}
-
 // How many whole quarters of its lifeline that water makes. All who aren't below it have four.
 spec fn quarters(request: Request, index: Int, loads: Int) -> Int {
   require 0 <= index < request.neighborhoods.size
 
-  if not is_below_lifeline(request, index, loads) { return 4 }
+  if not request.is_below_lifeline(index, loads) { return 4 }
   lifeline_liters = request.lifeline * request.neighborhoods[index].residents
-  [1, 2, 3].count(quarter => 4 * water(request, index, loads) >= quarter * lifeline_liters)
+  [1, 2, 3].count(quarter => 4 * request.water(index, loads) >= quarter * lifeline_liters)
 }
 
 // Whether `a` with `a_loads` is worse served than `b` with `b_loads`, or is served just as well and
@@ -38,8 +25,8 @@ pub spec fn goes_first(request: Request, a: Int, a_loads: Int, b: Int, b_loads: 
   b_quarters = quarters(request, b, b_loads)
   if a_quarters != b_quarters { return a_quarters < b_quarters }
 
-  a_water = water(request, a, a_loads) * request.neighborhoods[b].residents
-  b_water = water(request, b, b_loads) * request.neighborhoods[a].residents
+  a_water = request.water(a, a_loads) * request.neighborhoods[b].residents
+  b_water = request.water(b, b_loads) * request.neighborhoods[a].residents
   a_owed = request.neighborhoods[a].shortfall_liters * request.neighborhoods[b].residents
   b_owed = request.neighborhoods[b].shortfall_liters * request.neighborhoods[a].residents
   a_water - a_owed < b_water - b_owed or (a_water - a_owed == b_water - b_owed and a <= b)
@@ -69,7 +56,7 @@ pub spec fn only_lifelines_passed(
   every other in 0..loads.size {
     if other != waiting and loads[other] > 0 {
       goes_first(request, other, loads[other] - 1, waiting, has)
-        or is_below_lifeline(request, other, loads[other] - 1)
+        or request.is_below_lifeline(other, loads[other] - 1)
     }
   }
 }
@@ -86,20 +73,13 @@ pub spec fn fits(request: Request, ceilings: [Loads], loads: [Loads]) -> Bool {
   loads.size == request.neighborhoods.size
     and ceilings.size == loads.size
     and every index in 0..loads.size {
-      loads[index] <= ceilings[index] and has_room_for(request, index, ceilings[index])
+      loads[index] <= ceilings[index] and request.has_room_for(index, ceilings[index])
     }
 }
 
 // Whether `larger` has every load that `loads` has.
 pub spec fn is_within(loads: [Loads], larger: [Loads]) -> Bool {
   loads.size == larger.size and every index in 0..loads.size { loads[index] <= larger[index] }
-}
-
-pub spec fn has_room_for(request: Request, index: Int, loads: Int) -> Bool {
-  require 0 <= index < request.neighborhoods.size
-
-  neighborhood = request.neighborhoods[index]
-  neighborhood.stored_liters + loads * request.load_liters <= neighborhood.capacity_liters
 }
 
 // A load never moves a neighborhood up the line, even as it crosses the lifeline. So whoever is
@@ -161,7 +141,7 @@ fn whole_quarters(liters: Int, lifeline_liters: Int) -> Int {
 }
 
 fn level(request: Request, index: Size, loads: Loads) -> Level {
-  proved require index < request.neighborhoods.size and has_room_for(request, index, loads)
+  proved require index < request.neighborhoods.size and request.has_room_for(index, loads)
 
   neighborhood = request.neighborhoods[index]
   in_tanks = neighborhood.stored_liters + loads * request.load_liters
@@ -175,7 +155,7 @@ fn level(request: Request, index: Size, loads: Loads) -> Level {
 // One that's listed later goes first exactly when its level is lower.
 proof fn levels_give_the_order(request: Request, loads: [Loads], earlier: Size, later: Size) {
   require earlier < later < loads.size, loads.size == request.neighborhoods.size
-  require has_room_for(request, earlier, loads[earlier]), has_room_for(request, later, loads[later])
+  require request.has_room_for(earlier, loads[earlier]), request.has_room_for(later, loads[later])
 
   spec is_lower =
     level(request, later, loads[later]).is_below(level(request, earlier, loads[earlier]))
@@ -202,9 +182,9 @@ fn next_in_line(request: Request, ceilings: [Loads], loads: [Loads], levels: [Le
   claim if result is some(next) {
     chosen = request.neighborhoods[next]
     every index, waiting in request.neighborhoods {
-      has = water(request, index, loads[index])
+      has = request.water(index, loads[index])
       if loads[index] < ceilings[index] and 4 * has < request.lifeline * waiting.residents {
-        (water(request, next, loads[next]) - chosen.shortfall_liters) * waiting.residents
+        (request.water(next, loads[next]) - chosen.shortfall_liters) * waiting.residents
           <= (has - waiting.shortfall_liters) * chosen.residents
       }
     }

@@ -152,6 +152,43 @@ pub fn Request.new(
   Request { load_liters, neighborhoods: checked, lifeline }
 }
 
+// The rest of this file is about the neighborhood at `index`. First are the terms that claims use.
+// They call none of the code below them, so that a slip in one can't hide in the other.
+
+// The water in a neighborhood's tanks once it has had these loads.
+pub spec fn Request.water(self, index: Int, loads: Int) -> Int {
+  require 0 <= index < @neighborhoods.size
+
+  @neighborhoods[index].stored_liters + loads * @load_liters
+}
+
+pub spec fn Request.has_room_for(self, index: Int, loads: Int) -> Bool {
+  require 0 <= index < @neighborhoods.size
+
+  @water(index, loads) <= @neighborhoods[index].capacity_liters
+}
+
+pub spec fn Request.is_below_lifeline(self, index: Int, loads: Int) -> Bool {
+  require 0 <= index < @neighborhoods.size
+
+  @water(index, loads) < @lifeline * @neighborhoods[index].residents
+}
+
+pub spec fn Request.covers_request(self, index: Int, loads: Int) -> Bool {
+  require 0 <= index < @neighborhoods.size
+
+  neighborhood = @neighborhoods[index]
+  loads * @load_liters >= neighborhood.requested_liters + neighborhood.shortfall_liters
+}
+
+pub spec fn Request.needs_larger_tanks(self, index: Int) -> Bool {
+  require 0 <= index < @neighborhoods.size
+
+  neighborhood = @neighborhoods[index]
+  neighborhood.requested_liters + neighborhood.shortfall_liters > 0
+    and neighborhood.capacity_liters < @load_liters
+}
+
 // The whole loads that fit in its tanks.
 pub fn storable_loads(neighborhood: Checked, load_liters: LoadSize) -> Loads {
   claim neighborhood.stored_liters + result * load_liters <= neighborhood.capacity_liters
