@@ -7,7 +7,7 @@ import ./order {
   fewer_loads_pass_nobody, stays_behind, fits, goes_first, is_fair, is_within, nobody_passed,
   only_lifelines_passed,
 }
-import ./request { Loads, Request, most_loads, shortfall_after, storable_loads, wanted_loads }
+import ./request { Loads, Request }
 
 // The planner's answer about one set of loads.
 pub type Verdict = deliverable | undeliverable | timed_out
@@ -70,7 +70,7 @@ pub type Allocation {
   }
 
   claim every index in 0..@loads.size {
-    most = most_loads(@request.neighborhoods[index], @request.load_liters)
+    most = @request.most_loads(index)
     if @stops[index] is :refused | :timed_out | :held_back {
       @ceilings[index] < most
     } else {
@@ -151,12 +151,12 @@ pub fn Allocation.new(take request: Request, on_timeout: OnTimeout) -> Allocatio
   claim result.request == request and result.on_timeout == on_timeout and result.checks.is_empty()
   claim not result.is_confirmed
 
-  load_liters = request.load_liters
-  ceilings = request.neighborhoods.map(each => most_loads(each, load_liters))
-  stops = request.neighborhoods.map(each => {
-    is_room_enough = wanted_loads(each, load_liters) <= storable_loads(each, load_liters)
+  ceilings = List.filled_by(request.neighborhoods.size, index => request.most_loads(index))
+  stops = List.filled_by(ceilings.size, index => {
+    is_room_enough = request.wanted_loads(index) <= request.storable_loads(index)
     if is_room_enough { return Stop.request_met }
-    if each.capacity_liters < load_liters { Stop.tanks_too_small } else { Stop.storage_full }
+    is_too_small = request.neighborhoods[index].capacity_liters < request.load_liters
+    if is_too_small { Stop.tanks_too_small } else { Stop.storage_full }
   })
 
   Allocation { loads: List.filled(ceilings.size, Loads(0)), request, on_timeout, ceilings, stops }
@@ -322,9 +322,7 @@ pub fn Allocation.plan(self, if_waiting: Stop = :interrupted) -> Plan? {
 }
 
 pub fn Allocation.shortfalls(self) -> List<Int> {
-  List.filled_by(@loads.size, index => {
-    shortfall_after(@request.neighborhoods[index], @request.load_liters, @loads[index])
-  })
+  List.filled_by(@loads.size, index => @request.shortfall_after(index, @loads[index]))
 }
 
 pub fn Allocation.gaps(self) -> List<Int> {

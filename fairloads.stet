@@ -19,8 +19,7 @@ import ./order {
   raise,
 }
 import ./request {
-  BadRequest, Loads, Neighborhood, Request, is_first_repeat, lifeline_fits, most_loads,
-  names_differ,
+  BadRequest, Loads, Neighborhood, Request, is_first_repeat, lifeline_fits, names_differ,
 }
 import ./batching { Batching }
 
@@ -93,7 +92,7 @@ spec fn Search.is_at_limit(self) -> Bool {
 
 // A limit on a whole search: four checks for each load that's wanted and would fit, and two more.
 spec fn most_checks(request: Request) -> Int {
-  4 * request.neighborhoods.sum(each => most_loads(each, request.load_liters)) + 2
+  4 * range_list(0, request.neighborhoods.size).sum(index => request.most_loads(index)) + 2
 }
 
 // Every answer makes this smaller. It either decides some loads, or halves the batch, or is the

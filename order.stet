@@ -144,9 +144,9 @@ fn level(request: Request, index: Size, loads: Loads) -> Level {
   proved require index < request.neighborhoods.size and request.has_room_for(index, loads)
 
   neighborhood = request.neighborhoods[index]
-  in_tanks = neighborhood.stored_liters + loads * request.load_liters
+  in_tanks = request.liters_in_tanks(index, loads)
   Level {
-    quarters: whole_quarters(in_tanks, request.lifeline * neighborhood.residents),
+    quarters: whole_quarters(in_tanks, request.lifeline_liters(index)),
     liters: in_tanks - neighborhood.shortfall_liters,
     residents: neighborhood.residents,
   }

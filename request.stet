@@ -190,56 +190,70 @@ pub spec fn Request.needs_larger_tanks(self, index: Int) -> Bool {
 }
 
 // The whole loads that fit in its tanks.
-pub fn storable_loads(neighborhood: Checked, load_liters: LoadSize) -> Loads {
-  claim neighborhood.stored_liters + result * load_liters <= neighborhood.capacity_liters
-  claim neighborhood.stored_liters + (result + 1) * load_liters > neighborhood.capacity_liters
+pub fn Request.storable_loads(self, index: Size) -> Loads {
+  proved require index < @neighborhoods.size
+  claim @has_room_for(index, result)
+  claim not @has_room_for(index, result + 1)
 
-  (neighborhood.capacity_liters - neighborhood.stored_liters) / load_liters
+  neighborhood = @neighborhoods[index]
+  (neighborhood.capacity_liters - neighborhood.stored_liters) / @load_liters
 }
 
 // The fewest loads that cover its request and its shortfall. Rounding down would leave a small
 // neighborhood dry until its shortfall had grown to a whole load.
-pub fn wanted_loads(neighborhood: Checked, load_liters: LoadSize) -> Loads {
-  spec owed = neighborhood.requested_liters + neighborhood.shortfall_liters
+pub fn Request.wanted_loads(self, index: Size) -> Loads {
+  proved require index < @neighborhoods.size
+  claim @covers_request(index, result) and not @covers_request(index, result - 1)
 
-  claim (result - 1) * load_liters < owed <= result * load_liters
-
-  (neighborhood.requested_liters + neighborhood.shortfall_liters).ceil_div(load_liters)
+  @owed_liters(index).ceil_div(@load_liters)
 }
 
 // The most that it would get if there were tankers enough.
-pub fn most_loads(neighborhood: Checked, load_liters: LoadSize) -> Loads {
-  spec room = neighborhood.capacity_liters - neighborhood.stored_liters
-  spec owed = neighborhood.requested_liters + neighborhood.shortfall_liters
+pub fn Request.most_loads(self, index: Size) -> Loads {
+  proved require index < @neighborhoods.size
+  claim @has_room_for(index, result) and not @covers_request(index, result - 1)
+  claim not @has_room_for(index, result + 1) or @covers_request(index, result)
 
-  claim result * load_liters <= room and (result - 1) * load_liters < owed
-  claim (result + 1) * load_liters > room or result * load_liters >= owed
-
-  min(storable_loads(neighborhood, load_liters), wanted_loads(neighborhood, load_liters))
+  min(@storable_loads(index), @wanted_loads(index))
 }
 
 // The liters to carry forward once it has had these loads. That includes water that it had no room
 // for. Otherwise its shortfall would grow more slowly than those of neighborhoods with larger
 // tanks, and in a long shortage its turn would never come.
-pub fn shortfall_after(neighborhood: Checked, load_liters: LoadSize, loads: Loads) -> Int {
-  require loads <= storable_loads(neighborhood, load_liters)
+pub fn Request.shortfall_after(self, index: Size, loads: Loads) -> Int {
+  proved require index < @neighborhoods.size and @has_room_for(index, loads)
 
-  max(neighborhood.requested_liters + neighborhood.shortfall_liters - loads * load_liters, 0)
+  max(@owed_liters(index) - loads * @load_liters, 0)
 }
 
-// The liters by which a neighborhood is below the lifeline once it has had these loads, or 0.
-pub fn Request.lifeline_gap(self, index: Size, loads: Loads) -> Int {
+fn Request.owed_liters(self, index: Size) -> Int {
   proved require index < @neighborhoods.size
-  require loads <= storable_loads(@neighborhoods[index], @load_liters)
 
-  neighborhood = @neighborhoods[index]
-  max(@lifeline * neighborhood.residents - (neighborhood.stored_liters + loads * @load_liters), 0)
+  @neighborhoods[index].requested_liters + @neighborhoods[index].shortfall_liters
+}
+
+pub fn Request.liters_in_tanks(self, index: Size, loads: Loads) -> Int {
+  proved require index < @neighborhoods.size and @has_room_for(index, loads)
+
+  @neighborhoods[index].stored_liters + loads * @load_liters
+}
+
+pub fn Request.lifeline_liters(self, index: Size) -> Int {
+  proved require index < @neighborhoods.size
+
+  @lifeline * @neighborhoods[index].residents
+}
+
+// The liters by which it's below the lifeline once it has had these loads, or 0.
+pub fn Request.lifeline_gap(self, index: Size, loads: Loads) -> Int {
+  proved require index < @neighborhoods.size and @has_room_for(index, loads)
+
+  max(@lifeline_liters(index) - @liters_in_tanks(index, loads), 0)
 }
 
 // The fewest further loads that would close that gap.
 pub fn Request.loads_to_lifeline(self, index: Size, loads: Loads) -> Loads {
-  proved require index < @neighborhoods.size
-  require loads <= storable_loads(@neighborhoods[index], @load_liters)
+  proved require index < @neighborhoods.size and @has_room_for(index, loads)
 
   @lifeline_gap(index, loads).ceil_div(@load_liters)
 }

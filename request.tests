@@ -7,34 +7,34 @@ const ward = Neighborhood {
 }
 
 test "only whole loads that fit are storable" {
-  expect storable_loads(ward, 9_000) == 3
-  expect storable_loads(ward, 35_000) == 1
-  expect storable_loads(ward, 35_001) == 0
+  expect Request(9_000, [ward]).storable_loads(0) == 3
+  expect Request(35_000, [ward]).storable_loads(0) == 1
+  expect Request(35_001, [ward]).storable_loads(0) == 0
 }
 
 test "a request and a shortfall are rounded up to whole loads together" {
-  expect wanted_loads(ward, 9_000) == 2
-  expect wanted_loads(Neighborhood { ..ward, shortfall_liters: 8_000 }, 9_000) == 2
-  expect wanted_loads(Neighborhood { ..ward, shortfall_liters: 8_001 }, 9_000) == 3
-  expect wanted_loads(Neighborhood { ..ward, requested_liters: 0 }, 9_000) == 0
+  expect Request(9_000, [ward]).wanted_loads(0) == 2
+  expect Request(9_000, [Neighborhood { ..ward, shortfall_liters: 8_000 }]).wanted_loads(0) == 2
+  expect Request(9_000, [Neighborhood { ..ward, shortfall_liters: 8_001 }]).wanted_loads(0) == 3
+  expect Request(9_000, [Neighborhood { ..ward, requested_liters: 0 }]).wanted_loads(0) == 0
 }
 
 test "a shortfall grows by what's missed, and shrinks by what's made up" {
   behind = Neighborhood { ..ward, shortfall_liters: 12_000 }
-  expect [0, 1, 2, 3].map(loads => shortfall_after(behind, 9_000, loads))
+  expect [0, 1, 2, 3].map(loads => Request(9_000, [behind]).shortfall_after(0, loads))
     == [22_000, 13_000, 4_000, 0]
 }
 
 test "water that there's no room for is still owed" {
   crowded = Neighborhood { ..ward, requested_liters: 100_000 }
-  expect most_loads(crowded, 9_000) == 3
-  expect shortfall_after(crowded, 9_000, 3) == 73_000
-  expect shortfall_after(crowded, 9_000, 1) == 91_000
+  expect Request(9_000, [crowded]).most_loads(0) == 3
+  expect Request(9_000, [crowded]).shortfall_after(0, 3) == 73_000
+  expect Request(9_000, [crowded]).shortfall_after(0, 1) == 91_000
 }
 
 test "full tanks don't wipe out an earlier shortfall" {
   full = Neighborhood { ..ward, stored_liters: 40_000, shortfall_liters: 50_000 }
-  expect shortfall_after(full, 9_000, 0) == 60_000
+  expect Request(9_000, [full]).shortfall_after(0, 0) == 60_000
 }
 
 test "bad figures are refused, with where and why" {
