@@ -403,7 +403,6 @@ test "passing over timeouts uses the whole fleet, and shows no shortage" (
     and plan.stops.all(stop => stop is :request_met | :storage_full | :tanks_too_small | :timed_out)
 }
 
-// A set is at most 72 loads away, so 8 checks narrow it down to one load, and one more repeats it.
 test "the search ends whatever the planner keeps saying" (
   town: Town,
   first: Verdict,
@@ -412,13 +411,13 @@ test "the search ends whatever the planner keeps saying" (
   lifeline: Lifeline,
 ) {
   verdicts = [first] + rest
-  most_checks = 9 * (town.sum(place => place.room / load_liters) + town.size + 1)
+  var search = Search(load_liters, neighborhoods_of(town), on_timeout, lifeline)
   var count = 0
-  _ = run(neighborhoods_of(town), _ => {
+  while search.proposal() is not none {
     count += 1
-    if count > most_checks { panic("the search isn't getting anywhere") }
-    verdicts[count % verdicts.size]
-  }, on_timeout, lifeline)
+    claim count <= most_checks(search.allocation.request)
+    search.answer(verdicts[count % verdicts.size])
+  }
 }
 
 // All three ask for the same per resident, but the last can only store a third of that.

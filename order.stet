@@ -44,7 +44,8 @@ pub spec fn nobody_passed(request: Request, loads: [Loads], waiting: Int, has: I
   }
 }
 
-// The same, but for loads that went to a neighborhood that was then below the lifeline.
+// Whether every load that did pass `waiting` went to a neighborhood that was then below the
+// lifeline.
 pub spec fn only_lifelines_passed(
   request: Request,
   loads: [Loads],
@@ -132,6 +133,8 @@ fn Level.is_below(self, other: Level) -> Bool {
   i128(@liters) * i128(other.residents) < i128(other.liters) * i128(@residents)
 }
 
+// Four means that it isn't below the lifeline. With no lifeline nobody is, so even a dry tank has
+// four, and the quarters put nobody ahead.
 fn whole_quarters(liters: Int, lifeline_liters: Int) -> Int {
   if liters >= lifeline_liters { return 4 }
   fourfold = 4 * i128(liters)

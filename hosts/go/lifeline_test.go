@@ -64,7 +64,7 @@ func TestBelowTheLifelineTheFewestQuartersGoFirst(t *testing.T) {
 	expectPlan(t, plan, err, Plan{{"A", 2, Refused, 54000, 18000}, {"B", 1, Refused, 527000, 0}})
 }
 
-func TestBelowTheLifelineATieGoesToTheLargerShortfallPerResident(t *testing.T) {
+func TestWithinAQuarterShortfallsCountPerResident(t *testing.T) {
 	request := withLifeline(20,
 		Neighborhood{"C", 1800, 90000, 0, 72000, 18000},
 		Neighborhood{"D", 900, 90000, 0, 36000, 9000},
