@@ -79,7 +79,7 @@ func TestALimitNeverGivesAnUnconfirmedPlan(t *testing.T) {
 func TestWithALimitOneTimeoutCanIdleMostOfTheFleet(t *testing.T) {
 	const never = 0
 	for slowCheck, withinLimit := range map[int]int64{never: 1200, 2: 230, 3: 606} {
-		for limit, want := range map[int64]int64{15: withinLimit, 0: 1200} {
+		for limit, want := range map[int64]int64{15: withinLimit, 200: 1200, 0: 1200} {
 			request := withLimit(limit, wards(200)...)
 			expectDailyLoads(t, &request, exceptAt(slowCheck, always(Unknown, nil), fleet(1200)), want)
 		}
@@ -87,9 +87,18 @@ func TestWithALimitOneTimeoutCanIdleMostOfTheFleet(t *testing.T) {
 }
 
 func TestWithALimitOneWardThatCantBeReachedCanIdleMostOfTheFleet(t *testing.T) {
-	for limit, want := range map[int64][]int64{15: {38, 63, 63}, 0: {1200, 1200, 1200}} {
+	for limit, want := range map[int64][]int64{15: {38, 63, 63}, 200: {1200, 1200, 1200}, 0: {1200, 1200, 1200}} {
 		request := withLimit(limit, wards(200)...)
 		expectDailyLoads(t, &request, fleet(1200), 1200, 1200, 1200)
 		expectDailyLoads(t, &request, unless(7, Undeliverable, fleet(1200)), want...)
 	}
+}
+
+func TestACheckForEachWardKeepsTheCitysFleetBusyWithTenThatCantBeReached(t *testing.T) {
+	request, planner := withLimit(200, wards(200)...), fleet(1200)
+	expectDailyLoads(t, &request, planner, 1200, 1200, 1200)
+	for ward := 7; ward < 200; ward += 20 {
+		planner = unless(ward, Undeliverable, planner)
+	}
+	expectDailyLoads(t, &request, planner, slices.Repeat([]int64{1200}, 27)...)
 }
