@@ -14,14 +14,13 @@ must only panic explicitly
 import ./allocation {
   Allocation, Check, OnTimeout, Plan, Verdict, is_behind_a_timeout, next_load_got,
 }
+import ./batching { Batching }
 import ./order {
   fair_sets_nest, fewer_loads_pass_nobody, is_fair, is_within, nobody_passed, only_lifelines_passed,
-  raise,
 }
 import ./request {
   BadRequest, Loads, Neighborhood, Request, is_first_repeat, lifeline_fits, names_differ,
 }
-import ./batching { Batching }
 
 type CheckCount = Int where it >= 0
 

@@ -34,7 +34,6 @@ pub fn searches_stay_in_step(edit limited: Search, edit free: Search, verdict: V
   prove identical(limited.allocation, free.allocation)
   prove identical(limited.batching, free.batching)
   prove free.checks_left is none
-  prove if not limited.is_at_limit() { (limited.proposed is none) == (free.proposed is none) }
   prove if not limited.is_at_limit() { limited.proposed == free.proposed }
 }
 
