@@ -112,15 +112,15 @@ If the planner panics, the panic reaches you, with no plan and no shortfalls.
 
 ### What you put in
 You get `ErrBadRequest`, and no shortfalls, if a figure is negative, a load is 0 L, or two
-neighborhoods have exactly the same name. The same goes if one has no residents or stores
-more than its capacity, or if its request plus its shortfall, or its residents times the lifeline,
+neighborhoods share a name that isn't empty. The same goes if one has no residents or stores more
+than its capacity, or if its request plus its shortfall, or its residents times the lifeline,
 overflows an int64. Everything else is trusted:
 - **Work out all requests by one standard,** such as liters per resident. In a long shortage, a
   neighborhood that asks for much less than the rest may get almost nothing. One that keeps asking
   while its tanks are full is owed all of that, and without a lifeline can later go ahead of one
   that's dry.
-- **List each neighborhood once.** "Saidapet" and "saidapet" count as two, and empty names aren't
-  compared. One that's listed twice in either way can be sent more than it can store.
+- **List each neighborhood once.** "Saidapet" and "saidapet" count as two, and so do two empty
+  names. One that's listed twice in either way can be sent more than it can store.
 - **Leave water that can't be drawn out of both `StoredLiters` and `CapacityLiters`.** If it comes
   to a quarter of the lifeline, it can keep a neighborhood waiting day after day.
 - **Start a newcomer with a shortfall per resident like the others'.** Otherwise it can wait for
@@ -196,7 +196,7 @@ the search is stopped early.
 So are these details:
 - Each stop means what the table says, apart from the cause of an interruption, which Go decides.
 - The search ends, within four checks for each load that's wanted and would fit, and two more. Each
-  check adds to what's confirmed, and none has all the loads of a set that was refused.
+  check adds to any set that was confirmed, and none has all the loads of one that was refused.
 - There's a plan if any set was confirmed. The search only gives up without one at your limit, or
   once its last resort, the set with no loads, has been refused or has timed out twice.
 - Your limit on checks is never exceeded, and changes nothing before it's reached. A search that
